@@ -1,0 +1,21 @@
+# Notes
+
+## Open questions
+- **Should a sale that can't be adjusted stop the run?** The brief only speaks of excluding
+  outliers. A sale whose month isn't in the index, or whose condition isn't in the table, is
+  excluded and listed with that reason. Nothing is guessed for it.
+- **May a sale after the valuation date be used?** It's excluded and listed, since the market
+  couldn't have known of it on that date.
+
+## Rules that must always hold
+1. I never get a value from fewer sales than my minimum, and I always get one from that many.
+2. Every sale that I supply is either used or shown as excluded, with the true reason. An excluded
+   sale is never weighted, and none counts twice.
+3. A sale's price is scaled by exactly the index change since the sale and the ratio of my house's
+   condition factor to the sale's.
+4. A newer sale always counts more than an older one.
+5. Each quartile is the price at which accumulated weight reaches its share. If the weight lands
+   exactly on the boundary, it's the midpoint of the two neighboring prices, and rounding never
+   decides that.
+6. The order of the rows in my files never changes the answer.
+7. The value range never runs backward, or outside the prices of the sales that were used.
