@@ -1,0 +1,112 @@
+// Exact fractions of any size, which are never negative. Prices stay in this form until they're
+// printed, so rounding can't decide a comparison.
+import big { Nat }
+
+// It isn't kept in lowest terms, so compare values with `is_below`, and not `==`.
+pub type Fraction { numerator: Nat, denominator: Nat } where not denominator.is_zero()
+
+// A price, an index level or a condition factor.
+pub type Positive = Fraction where not it.is_zero()
+
+// The numerator and the denominator, for claims.
+pub spec fn Fraction.top(self) -> Int {
+  claim result >= 0
+
+  @numerator.value()
+}
+
+pub spec fn Fraction.bottom(self) -> Int {
+  claim result > 0
+
+  @denominator.value()
+}
+
+// `a - b`, times both denominators. Its sign says which is larger.
+pub spec fn difference(a: Fraction, b: Fraction) -> Int {
+  a.top() * b.bottom() - b.top() * a.bottom()
+}
+
+pub fn Fraction.new(numerator: u64, denominator: u64 = 1) -> Fraction {
+  require denominator > 0
+  claim result.top() == numerator and result.bottom() == denominator
+
+  Fraction { numerator: Nat.from_u64(numerator), denominator: Nat.from_u64(denominator) }
+}
+
+// Reads digits with an optional decimal point between them, such as 350000 or 1.025.
+pub fn Fraction.parse(text: Str) -> Fraction? {
+  (whole, after_point) = text.cut('.')
+  if whole.is_empty() or after_point == "" { return none }
+  places = after_point else ""
+  numerator = try Nat.parse_decimal(whole + places, max_digits: text.size)
+  Fraction { numerator, denominator: Nat.from_u64(10).pow(places.size) }
+}
+
+// Rounds to `places` decimal places, with a half going up, and groups the thousands.
+pub fn Fraction.to_fixed(self, places: Size) -> Text {
+  require places > 0
+
+  scaled = @numerator.mul(Nat.from_u64(10).pow(places)).to_integer()
+  units =
+    scaled.div_rounded(@denominator.to_integer(), :half_up) else panic("a denominator isn't zero")
+  digits = units.decimal().pad_start(places + 1, '0')
+  point = digits.size - places
+  "{digits[..point]}.{digits[point..]}".with_commas()
+}
+
+pub fn Fraction.is_zero(self) -> Bool {
+  claim result == (@top() == 0)
+
+  @numerator.is_zero()
+}
+
+pub fn Fraction.is_below(self, other: Fraction) -> Bool {
+  claim result == (difference(self, other) < 0)
+
+  @numerator.mul(other.denominator).compare(other.numerator.mul(@denominator)) < 0
+}
+
+pub fn Fraction.times(self, other: Fraction) -> Fraction {
+  claim result.top() == @top() * other.top() and result.bottom() == @bottom() * other.bottom()
+
+  Fraction {
+    numerator: @numerator.mul(other.numerator),
+    denominator: @denominator.mul(other.denominator),
+  }
+}
+
+pub fn Fraction.over(self, divisor: Positive) -> Fraction {
+  claim result.top() == @top() * divisor.bottom() and result.bottom() == @bottom() * divisor.top()
+
+  Fraction {
+    numerator: @numerator.mul(divisor.denominator),
+    denominator: @denominator.mul(divisor.numerator),
+  }
+}
+
+// Whether `middle` is `(a + b) / 2`.
+pub spec fn is_midpoint(middle: Fraction, a: Fraction, b: Fraction) -> Bool {
+  middle.top() * 2 * a.bottom() * b.bottom()
+    == middle.bottom() * (a.top() * b.bottom() + b.top() * a.bottom())
+}
+
+pub fn Fraction.midpoint(self, other: Fraction) -> Fraction {
+  claim is_midpoint(result, self, other)
+
+  Fraction {
+    numerator: @numerator.mul(other.denominator).add(other.numerator.mul(@denominator)),
+    denominator: @denominator.mul(other.denominator).mul(Nat.from_u64(2)),
+  }
+}
+
+pub fn Fraction.distance(self, other: Fraction) -> Fraction {
+  claim result.top() == max(difference(self, other), difference(other, self))
+  claim result.bottom() == @bottom() * other.bottom()
+
+  own = @numerator.mul(other.denominator).to_integer()
+  others = other.numerator.mul(@denominator).to_integer()
+  Fraction {
+    numerator: own.sub(others).magnitude,
+    denominator: @denominator.mul(other.denominator),
+  }
+}

@@ -1,0 +1,30 @@
+fn number(text: Str) -> Fraction { Fraction.parse(text) else panic("it's a number") }
+
+fn is_same(a: Fraction, b: Fraction) -> Bool { not a.is_below(b) and not b.is_below(a) }
+
+test "decimals are read exactly" {
+  expect is_same(number("1.025"), Fraction(41, 40))
+  expect is_same(number("007.50"), Fraction(15, 2))
+  expect is_same(number("0.1").midpoint(number("0.2")), number("0.15"))
+  expect number("1").is_below(number("1.000000000000000000000000000000000000000001"))
+}
+
+test "only plain decimals are read" {
+  text = each("", ".", "1.", ".5", "-1", "+1", "1e3", "1,000", "$5", "1.2.3", "1 000", "NaN")
+  expect Fraction.parse(text) is none
+}
+
+test "printing rounds a half up" {
+  expect number("0.005").to_fixed(2) == "0.01"
+  expect number("0.00499999999999999999999").to_fixed(2) == "0.00"
+  expect number("999999.995").to_fixed(2) == "1,000,000.00"
+  expect Fraction(2, 3).to_fixed(4) == "0.6667"
+  expect number("123456789012345678901234").to_fixed(1) == "123,456,789,012,345,678,901,234.0"
+}
+
+test "arithmetic loses nothing" {
+  expect is_same(Fraction(1, 3).times(Fraction(3)), Fraction(1))
+  expect is_same(Fraction(1, 3).over(Fraction(2, 7)), Fraction(7, 6))
+  expect is_same(Fraction(1, 3).distance(Fraction(1, 2)), Fraction(1, 6))
+  expect is_same(Fraction(1, 2).distance(Fraction(1, 3)), Fraction(1, 6))
+}
