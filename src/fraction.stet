@@ -110,3 +110,12 @@ pub fn Fraction.distance(self, other: Fraction) -> Fraction {
     denominator: @denominator.mul(other.denominator),
   }
 }
+
+pub proof fn order_is_transitive(a: Fraction, b: Fraction, c: Fraction) {
+  claim if difference(a, b) <= 0 and difference(b, c) <= 0 { difference(a, c) <= 0 }
+  claim if difference(a, b) < 0 and difference(b, c) <= 0 { difference(a, c) < 0 }
+  claim if difference(a, b) <= 0 and difference(b, c) < 0 { difference(a, c) < 0 }
+
+  prove difference(a, c) * b.bottom()
+    == difference(a, b) * c.bottom() + difference(b, c) * a.bottom()
+}

@@ -1,0 +1,131 @@
+// Weighted quartiles of exact prices.
+part proofs/quartiles
+
+import big { Nat }
+import ./fraction { Fraction, difference, is_midpoint }
+
+pub type Weight = Nat where not it.is_zero()
+pub data Point { price: Fraction, weight: Weight }
+pub data Quartiles { lower: Fraction, median: Fraction, upper: Fraction }
+
+type Quarters = Int where 1 <= it <= 3
+
+pub spec fn total_weight(points: [Point]) -> Int { points.sum(point => point.weight.value()) }
+
+pub spec fn weight_below(points: [Point], price: Fraction) -> Int {
+  points.sum(point => if difference(point.price, price) < 0 { point.weight.value() } else { 0 })
+}
+
+pub spec fn weight_up_to(points: [Point], price: Fraction) -> Int {
+  points.sum(point => if difference(point.price, price) <= 0 { point.weight.value() } else { 0 })
+}
+
+// Whether `price` is the lowest at which accumulated weight is at least this share of the total.
+pub spec fn reaches(points: [Point], quarters: Int, price: Fraction) -> Bool {
+  4 * weight_below(points, price)
+    < quarters * total_weight(points)
+    <= 4 * weight_up_to(points, price)
+}
+
+// Whether `price` is the lowest at which accumulated weight is more than this share of the total.
+pub spec fn passes(points: [Point], quarters: Int, price: Fraction) -> Bool {
+  4 * weight_below(points, price)
+    <= quarters * total_weight(points)
+    < 4 * weight_up_to(points, price)
+}
+
+// The definition of a quartile, which doesn't depend on the order of `points`. One price both
+// reaches and passes the boundary, and is its own midpoint, unless the weight lands exactly there.
+// Then the two are the neighbors on either side.
+pub spec fn is_quartile(points: [Point], quarters: Int, answer: Fraction) -> Bool {
+  any low in points {
+    any high in points {
+      reaches(points, quarters, low.price)
+        and passes(points, quarters, high.price)
+        and is_midpoint(answer, low.price, high.price)
+    }
+  }
+}
+
+pub spec fn are_quartiles(points: [Point], answer: Quartiles) -> Bool {
+  is_quartile(points, 1, answer.lower)
+    and is_quartile(points, 2, answer.median)
+    and is_quartile(points, 3, answer.upper)
+}
+
+pub fn Quartiles.of(points: [Point]) -> Quartiles {
+  require points.size > 0
+  claim are_quartiles(points, result)
+
+  sorted = sorted_by_price(points)
+  (lower, median, upper) = (quartile(sorted, 1), quartile(sorted, 2), quartile(sorted, 3))
+  proof quartile_survives_reordering(sorted, points, 1, lower)
+  proof quartile_survives_reordering(sorted, points, 2, median)
+  proof quartile_survives_reordering(sorted, points, 3, upper)
+  Quartiles { lower, median, upper }
+}
+
+fn sorted_by_price(points: [Point]) -> List<Point> {
+  proved require points.size > 0
+  claim is_permutation(result, points) and is_sorted_by_price(result)
+
+  var sorted = copy points
+  sorted.sort_with((a, b) => a.price.is_below(b.price))
+
+  // The sort only promises an order if its comparison always returns, and one that allocates could
+  // run out of memory. So the proof rests on this check.
+  for at in 1..sorted.size {
+    invariant is_sorted_by_price(sorted[..at])
+
+    if sorted[at].price.is_below(sorted[at - 1].price) { panic("the prices were just sorted") }
+    proof order_extends(sorted, at)
+  }
+
+  sorted
+}
+
+fn quartile(sorted: [Point], quarters: Quarters) -> Fraction {
+  proved require sorted.size > 0 and is_sorted_by_price(sorted)
+  claim is_quartile(sorted, quarters, result)
+
+  // Both sides are multiplied by four, so that there's no division.
+  boundary = sum_weights(sorted).mul(Nat.from_u64(u64(quarters)))
+  var accumulated = Nat.zero()
+  for at, point in sorted {
+    invariant accumulated.value() == total_weight(sorted[..at])
+    invariant 4 * accumulated.value() < boundary.value()
+
+    accumulated = accumulated.add(point.weight)
+    order = accumulated.mul(Nat.from_u64(4)).compare(boundary)
+    proof weight_around(sorted, at)
+    if order > 0 {
+      proof quartile_is_between(sorted, quarters, at, at, point.price)
+      return point.price
+    }
+
+    if order == 0 {
+      prove at + 1 < sorted.size
+      prove total_weight(sorted[..at + 2]) == accumulated.value() + sorted[at + 1].weight.value()
+      prove sorted[at + 1].weight.value() > 0
+      middle = point.price.midpoint(sorted[at + 1].price)
+      proof weight_around(sorted, at + 1)
+      proof quartile_is_between(sorted, quarters, at, at + 1, middle)
+      return middle
+    }
+  }
+
+  panic("the whole weight is more than three quarters of it")
+}
+
+pub fn sum_weights(points: [Point]) -> Nat {
+  claim result.value() == total_weight(points)
+
+  var total = Nat.zero()
+  for at, point in points {
+    invariant total.value() == total_weight(points[..at])
+
+    total = total.add(point.weight)
+  }
+
+  total
+}
