@@ -119,3 +119,47 @@ pub proof fn order_is_transitive(a: Fraction, b: Fraction, c: Fraction) {
   prove difference(a, c) * b.bottom()
     == difference(a, b) * c.bottom() + difference(b, c) * a.bottom()
 }
+
+pub proof fn midpoints_keep_order(
+  first: Fraction,
+  a: Fraction,
+  b: Fraction,
+  second: Fraction,
+  c: Fraction,
+  d: Fraction,
+) {
+  require is_midpoint(first, a, b), is_midpoint(second, c, d)
+  require difference(a, c) <= 0, difference(b, d) <= 0
+  claim difference(first, second) <= 0
+
+  scale = 2 * a.bottom() * b.bottom() * c.bottom() * d.bottom()
+  gap = difference(a, c) * b.bottom() * d.bottom() + difference(b, d) * a.bottom() * c.bottom()
+  big.multiply_both_sides(
+    second.bottom() * c.bottom() * d.bottom(),
+    first.top() * 2 * a.bottom() * b.bottom(),
+    first.bottom() * (a.top() * b.bottom() + b.top() * a.bottom()),
+  )
+  big.multiply_both_sides(
+    first.bottom() * a.bottom() * b.bottom(),
+    second.top() * 2 * c.bottom() * d.bottom(),
+    second.bottom() * (c.top() * d.bottom() + d.top() * c.bottom()),
+  )
+  prove difference(first, second) * scale == gap * first.bottom() * second.bottom()
+  prove gap <= 0
+  prove scale > 0
+  prove gap * first.bottom() * second.bottom() <= 0
+}
+
+pub proof fn midpoint_is_between(middle: Fraction, a: Fraction, b: Fraction) {
+  require is_midpoint(middle, a, b)
+  claim difference(a, middle) <= 0 or difference(b, middle) <= 0
+  claim difference(middle, a) <= 0 or difference(middle, b) <= 0
+
+  if difference(a, b) <= 0 {
+    midpoints_keep_order(a, a, a, middle, a, b)
+    midpoints_keep_order(middle, a, b, b, b, b)
+  } else {
+    midpoints_keep_order(b, b, b, middle, a, b)
+    midpoints_keep_order(middle, a, b, a, a, a)
+  }
+}

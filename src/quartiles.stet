@@ -129,3 +129,28 @@ pub fn sum_weights(points: [Point]) -> Nat {
 
   total
 }
+
+// The range never runs backward, or outside the prices that it came from.
+pub proof fn range_is_sound(points: [Point], found: Quartiles) {
+  require are_quartiles(points, found)
+  claim difference(found.lower, found.median) <= 0 and difference(found.median, found.upper) <= 0
+  claim any point in points { difference(point.price, found.lower) <= 0 }
+  claim any point in points { difference(found.upper, point.price) <= 0 }
+
+  quartiles_rise(points, 1, 2, found.lower, found.median)
+  quartiles_rise(points, 2, 3, found.median, found.upper)
+  quartile_is_in_range(points, 1, found.lower)
+  quartile_is_in_range(points, 3, found.upper)
+}
+
+// The same points in another order have the same quartiles.
+pub proof fn order_is_ignored(a: [Point], b: [Point], of_a: Quartiles, of_b: Quartiles) {
+  require is_permutation(a, b), are_quartiles(a, of_a), are_quartiles(b, of_b)
+  claim difference(of_a.lower, of_b.lower) == 0
+  claim difference(of_a.median, of_b.median) == 0
+  claim difference(of_a.upper, of_b.upper) == 0
+
+  quartile_is_unique(a, b, 1, of_a.lower, of_b.lower)
+  quartile_is_unique(a, b, 2, of_a.median, of_b.median)
+  quartile_is_unique(a, b, 3, of_a.upper, of_b.upper)
+}

@@ -59,3 +59,98 @@ proof fn quartile_is_between(
   require is_midpoint(answer, points[low].price, points[high].price)
   claim is_quartile(points, quarters, answer)
 }
+
+proof fn weight_accumulates(points: [Point], low: Fraction, high: Fraction) {
+  require difference(low, high) < 0
+  claim weight_up_to(points, low) <= weight_below(points, high)
+
+  prove every point in points {
+    if difference(point.price, low) <= 0 { difference(point.price, high) < 0 }
+  } by {
+    fraction.order_is_transitive(point.price, low, high)
+  }
+}
+
+proof fn boundaries_rise(points: [Point], fewer: Int, more: Int, a: Fraction, b: Fraction) {
+  require fewer <= more
+  claim if reaches(points, fewer, a) and reaches(points, more, b) { difference(a, b) <= 0 }
+  claim if passes(points, fewer, a) and passes(points, more, b) { difference(a, b) <= 0 }
+
+  prove total_weight(points) >= 0
+  prove fewer * total_weight(points) <= more * total_weight(points)
+
+  if difference(b, a) < 0 { weight_accumulates(points, b, a) }
+}
+
+proof fn quartiles_rise(points: [Point], fewer: Int, more: Int, a: Fraction, b: Fraction) {
+  require fewer <= more, is_quartile(points, fewer, a), is_quartile(points, more, b)
+  claim difference(a, b) <= 0
+
+  prove every low in points {
+    every high in points {
+      if reaches(points, fewer, low.price)
+          and passes(points, fewer, high.price)
+          and is_midpoint(a, low.price, high.price) {
+        difference(a, b) <= 0
+      }
+    }
+  } by {
+    midpoint_is_below_quartile(points, fewer, more, low.price, high.price, a, b)
+  }
+}
+
+proof fn midpoint_is_below_quartile(
+  points: [Point],
+  fewer: Int,
+  more: Int,
+  a_low: Fraction,
+  a_high: Fraction,
+  a: Fraction,
+  b: Fraction,
+) {
+  require fewer <= more, is_quartile(points, more, b)
+  require reaches(points, fewer, a_low),
+    passes(points, fewer, a_high),
+    is_midpoint(a, a_low, a_high)
+  claim difference(a, b) <= 0
+
+  prove every low in points {
+    every high in points {
+      if reaches(points, more, low.price)
+          and passes(points, more, high.price)
+          and is_midpoint(b, low.price, high.price) {
+        difference(a, b) <= 0
+      }
+    }
+  } by {
+    boundaries_rise(points, fewer, more, a_low, low.price)
+    boundaries_rise(points, fewer, more, a_high, high.price)
+    fraction.midpoints_keep_order(a, a_low, a_high, b, low.price, high.price)
+  }
+}
+
+proof fn quartile_is_in_range(points: [Point], quarters: Int, answer: Fraction) {
+  require is_quartile(points, quarters, answer)
+  claim any point in points { difference(point.price, answer) <= 0 }
+  claim any point in points { difference(answer, point.price) <= 0 }
+
+  prove every low in points {
+    every high in points {
+      if is_midpoint(answer, low.price, high.price) {
+        (difference(low.price, answer) <= 0 or difference(high.price, answer) <= 0)
+          and (difference(answer, low.price) <= 0 or difference(answer, high.price) <= 0)
+      }
+    }
+  } by {
+    fraction.midpoint_is_between(answer, low.price, high.price)
+  }
+}
+
+proof fn quartile_is_unique(a: [Point], b: [Point], quarters: Int, of_a: Fraction, of_b: Fraction) {
+  require is_permutation(a, b), is_quartile(a, quarters, of_a), is_quartile(b, quarters, of_b)
+  claim difference(of_a, of_b) == 0
+
+  quartile_survives_reordering(a, b, quarters, of_a)
+  quartiles_rise(b, quarters, quarters, of_a, of_b)
+  quartiles_rise(b, quarters, quarters, of_b, of_a)
+}
