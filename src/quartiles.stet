@@ -58,11 +58,18 @@ pub fn Quartiles.of(points: [Point]) -> Quartiles {
   claim are_quartiles(points, result)
 
   sorted = sorted_by_price(points)
-  (lower, median, upper) = (quartile(sorted, 1), quartile(sorted, 2), quartile(sorted, 3))
+  (lower, middle, upper) = (quartile(sorted, 1), quartile(sorted, 2), quartile(sorted, 3))
   proof quartile_survives_reordering(sorted, points, 1, lower)
-  proof quartile_survives_reordering(sorted, points, 2, median)
+  proof quartile_survives_reordering(sorted, points, 2, middle)
   proof quartile_survives_reordering(sorted, points, 3, upper)
-  Quartiles { lower, median, upper }
+  Quartiles { lower, median: middle, upper }
+}
+
+// The ordinary median, in which every price counts the same.
+pub fn median(prices: [Fraction]) -> Fraction {
+  require prices.size > 0
+
+  quartile(sorted_by_price(prices.map(price => Point { price, weight: Nat.from_u64(1) })), 2)
 }
 
 fn sorted_by_price(points: [Point]) -> List<Point> {
