@@ -1,0 +1,81 @@
+// Brings one sale's price to the valuation date and to the house's condition.
+import time { Date, YearMonth }
+import unicode
+import ./fraction { Fraction, Positive }
+
+pub data Sale { id: Text, date: Date, price: Positive, condition: Condition }
+
+// A condition's name, in a form that ignores case.
+pub type Condition { pub readonly name: Text }
+
+pub fn Condition.new(name: Str) -> Condition { Condition { name: unicode.name_key(name) } }
+
+pub data Market { index: Map<YearMonth, Positive>, factors: Map<Condition, Positive> }
+pub data House { valuation_date: Date, condition: Condition }
+
+// Why a sale can't be adjusted. The last two can also be true of the house.
+pub type Obstacle = after_valuation_date | no_index(YearMonth) | no_factor(Condition)
+
+// The index level and the condition factor that a price stands at.
+pub data Basis { level: Positive, factor: Positive }
+
+pub data Comparable {
+  sale: Sale,
+  index_ratio: Fraction,
+  condition_ratio: Fraction,
+  price: Fraction,
+}
+
+pub fn Market.basis(self, date: Date, condition: Condition) -> Basis {
+  level = @index.get(date.year_month()) else fail Obstacle.no_index(date.year_month())
+  factor = @factors.get(condition) else fail Obstacle.no_factor(condition)
+  Basis { level, factor }
+}
+
+// Whether `price` is the sale's, times the house's index level over the sale's, times the house's
+// condition factor over the sale's.
+pub spec fn is_adjusted(price: Fraction, sale: Sale, house: House, market: Market) -> Bool {
+  level_now = market.index.get(house.valuation_date.year_month()) else return false
+  level_then = market.index.get(sale.date.year_month()) else return false
+  house_factor = market.factors.get(house.condition) else return false
+  sale_factor = market.factors.get(sale.condition) else return false
+  price.top() * sale.price.bottom() * level_now.bottom() * level_then.top() * house_factor.bottom()
+      * sale_factor.top()
+    == price.bottom() * sale.price.top() * level_now.top() * level_then.bottom()
+      * house_factor.top() * sale_factor.bottom()
+}
+
+pub spec fn is_true_of(obstacle: Obstacle, sale: Sale, house: House, market: Market) -> Bool {
+  match obstacle {
+    :after_valuation_date => sale.date > house.valuation_date
+    :no_index(month) => month == sale.date.year_month() and not market.index.has(month)
+    :no_factor(condition) => condition == sale.condition and not market.factors.has(condition)
+  }
+}
+
+pub spec fn is_covered(house: House, market: Market) -> Bool {
+  market.index.has(house.valuation_date.year_month()) and market.factors.has(house.condition)
+}
+
+pub fn adjust(sale: Sale, house: House, market: Market) -> Comparable {
+  proved require is_covered(house, market)
+  claim if succeeds {
+    identical(result.sale, sale)
+      and sale.date <= house.valuation_date
+      and is_adjusted(result.price, sale, house, market)
+  }
+
+  claim if fails Obstacle(obstacle) { is_true_of(obstacle, sale, house, market) }
+
+  if sale.date > house.valuation_date { fail Obstacle.after_valuation_date }
+  now = market.basis(house.valuation_date, house.condition)
+  then = market.basis(sale.date, sale.condition)
+  index_ratio = now.level.over(then.level)
+  condition_ratio = now.factor.over(then.factor)
+  Comparable {
+    sale,
+    index_ratio,
+    condition_ratio,
+    price: sale.price.times(index_ratio).times(condition_ratio),
+  }
+}
