@@ -1,6 +1,6 @@
 // The outlier test. It measures spread by the median distance from the median, because a wild price
 // can't stretch that to hide itself, even among three sales. Fences at the quartiles need five.
-import ./fraction { Fraction }
+import ./fraction { Fraction, difference }
 import ./quartiles
 
 // For normally distributed prices, this is about three standard deviations.
@@ -21,7 +21,15 @@ pub fn Fence.around(prices: [Fraction]) -> Fence {
   Fence { median, max_distance: if by_spread.is_below(by_share) { by_share } else { by_spread } }
 }
 
-// A price that's exactly on the fence is kept.
+// Whether `price` is more than the fence's distance from its median. One that's on it is kept.
+pub spec fn is_outside(fence: Fence, price: Fraction) -> Bool {
+  gap = max(difference(price, fence.median), difference(fence.median, price))
+  gap * fence.max_distance.bottom()
+    > fence.max_distance.top() * price.bottom() * fence.median.bottom()
+}
+
 pub fn Fence.rejects(self, price: Fraction) -> Bool {
+  claim result == is_outside(self, price)
+
   @max_distance.is_below(price.distance(@median))
 }

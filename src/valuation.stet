@@ -1,0 +1,154 @@
+// Values a house: adjusts the sales, removes outliers, and weighs the rest if there are enough.
+import time { Date }
+import ./adjustment { Comparable, House, Market, Obstacle, Sale, is_adjusted, is_covered }
+import ./fraction { Fraction }
+import ./outliers { Fence, is_outside }
+import ./quartiles { Point, Quartiles, are_quartiles }
+import ./recency { Age, HalfWeightAge }
+
+pub type Minimum = Int where it >= 1
+pub data Policy { minimum: Minimum, half_weight_age: HalfWeightAge }
+
+pub type Reason = cannot_adjust(Obstacle) | outlier(price: Fraction, fence: Fence)
+pub data Exclusion { sale: Sale, reason: Reason }
+
+// There's a point for each sale that was kept, in the same order.
+pub data Estimate { points: List<Point>, quartiles: Quartiles }
+
+// It has no estimate if too few sales were kept.
+pub data Appraisal { kept: List<Comparable>, excluded: List<Exclusion>, estimate: Estimate? }
+
+spec fn is_usable(comparable: Comparable, house: House, market: Market) -> Bool {
+  comparable.sale.date <= house.valuation_date
+    and is_adjusted(comparable.price, comparable.sale, house, market)
+}
+
+spec fn has_true_reason(exclusion: Exclusion, house: House, market: Market) -> Bool {
+  match exclusion.reason {
+    :cannot_adjust(obstacle) => adjustment.is_true_of(obstacle, exclusion.sale, house, market)
+    :outlier(price, fence) =>
+      is_adjusted(price, exclusion.sale, house, market) and is_outside(fence, price)
+  }
+}
+
+spec fn times_listed(sale: Sale, kept: [Comparable], excluded: [Exclusion]) -> Int {
+  kept.count(each => identical(each.sale, sale))
+    + excluded.count(each => identical(each.sale, sale))
+}
+
+spec fn is_estimate_of(estimate: Estimate, kept: [Comparable]) -> Bool {
+  points = estimate.points
+  points.size == kept.size
+    and are_quartiles(points, estimate.quartiles)
+    and (every i in 0..kept.size { identical(points[i].price, kept[i].price) })
+    and every i in 0..kept.size {
+      every j in 0..kept.size {
+        if kept[i].sale.date > kept[j].sale.date {
+          points[i].weight.value() > points[j].weight.value()
+        }
+      }
+    }
+}
+
+// Fails with an Obstacle if the market has no index level or no factor for the house itself.
+pub fn appraise(sales: [Sale], house: House, market: Market, policy: Policy) -> Appraisal {
+  claim succeeds == is_covered(house, market)
+  claim if succeeds {
+    (result.estimate is not none) == (result.kept.size >= policy.minimum)
+  }
+
+  claim if succeeds {
+    every sale: Sale {
+      times_listed(sale, result.kept, result.excluded) == sales.count(each => identical(each, sale))
+    }
+  }
+
+  claim if succeeds {
+    every kept in result.kept { is_usable(kept, house, market) }
+  }
+
+  claim if succeeds {
+    every each in result.excluded { has_true_reason(each, house, market) }
+  }
+
+  claim if succeeds and result.estimate is some(found) { is_estimate_of(found, result.kept) }
+
+  _ = market.basis(house.valuation_date, house.condition)
+
+  var adjusted = List<Comparable>(), excluded = List<Exclusion>()
+  for at, sale in sales {
+    invariant every each in adjusted { is_usable(each, house, market) }
+    invariant every each in excluded { has_true_reason(each, house, market) }
+    invariant every one: Sale {
+      times_listed(one, adjusted, excluded) == sales[..at].count(each => identical(each, one))
+    }
+
+    comparable = adjustment.adjust(sale, house, market) catch obstacle {
+      excluded.push(Exclusion { sale, reason: :cannot_adjust(obstacle) })
+      continue
+    }
+
+    adjusted.push(comparable)
+  }
+
+  kept = without_outliers(adjusted, edit excluded)
+  if kept.size < policy.minimum { return Appraisal { kept, excluded, estimate: none } }
+  estimate = weigh(kept, house.valuation_date, policy.half_weight_age)
+  Appraisal { kept, excluded, estimate }
+}
+
+spec fn is_among<T: Exact>(item: T, items: [T]) -> Bool {
+  any each in items { identical(each, item) }
+}
+
+spec fn is_outlier_among(exclusion: Exclusion, adjusted: [Comparable]) -> Bool {
+  exclusion.reason is :outlier(price, fence) and is_outside(fence, price) and any each in adjusted {
+    identical(each.sale, exclusion.sale) and identical(each.price, price)
+  }
+}
+
+// The fence is set once, from all of the prices, so removing one outlier never makes another.
+fn without_outliers(adjusted: [Comparable], edit excluded: List<Exclusion>) -> List<Comparable> {
+  claim every each in result { is_among(each, adjusted) }
+  claim every each in excluded {
+    is_among(each, old excluded) or is_outlier_among(each, adjusted)
+  }
+
+  claim every sale: Sale {
+    times_listed(sale, result, excluded) == times_listed(sale, adjusted, old excluded)
+  }
+
+  if adjusted.is_empty() { return [] }
+  fence = Fence.around(adjusted.map(comparable => comparable.price))
+  var kept = List<Comparable>()
+  for at, comparable in adjusted {
+    invariant every each in kept { is_among(each, adjusted) }
+    invariant every each in excluded {
+      is_among(each, old excluded) or is_outlier_among(each, adjusted)
+    }
+
+    invariant every sale: Sale {
+      times_listed(sale, kept, excluded) == times_listed(sale, adjusted[..at], old excluded)
+    }
+
+    if fence.rejects(comparable.price) {
+      excluded.push(Exclusion { sale: comparable.sale, reason: :outlier(comparable.price, fence) })
+    } else {
+      kept.push(comparable)
+    }
+  }
+
+  kept
+}
+
+fn weigh(kept: [Comparable], valuation_date: Date, half_weight_age: HalfWeightAge) -> Estimate {
+  proved require kept.size > 0
+  claim is_estimate_of(result, kept)
+
+  ages = kept.map(comparable => age(comparable.sale, valuation_date))
+  weights = recency.weights(ages, half_weight_age)
+  points = List.filled_by(kept.size, i => Point { price: kept[i].price, weight: weights[i] })
+  Estimate { points, quartiles: Quartiles.of(points) }
+}
+
+pub fn age(sale: Sale, valuation_date: Date) -> Age { time.days_between(sale.date, valuation_date) }
