@@ -1,0 +1,97 @@
+// Reads the three CSV files. A malformed row fails the whole file, since skipping it would change
+// the value without a trace.
+import csv
+import time { Date, YearMonth }
+import unicode
+import ./adjustment { Condition, Sale }
+import ./fraction { Fraction, Positive }
+
+pub data Mistake { line: Int, message: Text }
+
+pub fn sales(text: Str) -> List<Sale> {
+  var found = List<Sale>(), ids = Set<Text>()
+  each_row(text, ["id", "date", "price", "condition"], row => {
+    id = row.text("id")
+
+    // A sale that's listed twice would count twice toward the minimum.
+    if not ids.add(unicode.name_key(id)) { fail row.repeated("id") }
+    date = Date.parse(row.text("date")) else fail row.invalid("date", "a date, such as 2026-03-31")
+    found.push(Sale {
+      id,
+      date,
+      price: row.positive("price"),
+      condition: Condition(row.text("condition")),
+    })
+  })
+
+  found
+}
+
+pub fn index(text: Str) -> Map<YearMonth, Positive> {
+  var levels = Map<YearMonth, Positive>()
+  each_row(text, ["month", "index"], row => {
+    month =
+      YearMonth.parse(row.text("month")) else fail row.invalid("month", "a month, such as 2026-03")
+    if levels.has(month) { fail row.repeated("month") }
+    levels[month] = row.positive("index")
+  })
+
+  levels
+}
+
+pub fn factors(text: Str) -> Map<Condition, Positive> {
+  var found = Map<Condition, Positive>()
+  each_row(text, ["condition", "factor"], row => {
+    condition = Condition(row.text("condition"))
+    if found.has(condition) { fail row.repeated("condition") }
+    found[condition] = row.positive("factor")
+  })
+
+  found
+}
+
+type Row { reader: read csv.Reader }
+
+fn each_row(text: Str, columns: [Str], handle: fn(Row) fails Mistake) {
+  {
+    var reader = csv.named_reader(text, ',')
+    reader.rename_columns(name => name.trim().lower_ascii())
+    if columns.first_where(column => not reader.names.any(name => name == column))
+        is some(missing) {
+      fail Mistake { line: reader.line, message: "the header has no column named {missing}" }
+    }
+
+    while reader.next() {
+      // Spreadsheets often leave rows of empty cells.
+      if not reader.row.all(cell => cell.is_blank()) { handle(Row { reader }) }
+    }
+  } catch csv.ParseError(e) {
+    fail Mistake { line: e.line, message: "{e.kind.message()}" }
+  }
+}
+
+fn Row.cell(self, column: Str) -> Text {
+  unicode.trim(@reader.get(column) else panic("the header was checked"))
+}
+
+fn Row.text(self, column: Str) -> Text {
+  cell = @cell(column)
+  if cell.is_empty() {
+    fail Mistake { line: @reader.line, message: "the {column} is blank" }
+  }
+
+  cell
+}
+
+fn Row.positive(self, column: Str) -> Positive {
+  if Fraction.parse(@text(column)) is some(number) and not number.is_zero() { return number }
+  fail @invalid(column, "a plain number above zero, such as 1234.5")
+}
+
+fn Row.invalid(self, column: Str, wanted: Str) -> Mistake {
+  Mistake { line: @reader.line, message: "the {column} \"{@cell(column)}\" isn't {wanted}" }
+}
+
+fn Row.repeated(self, column: Str) -> Mistake {
+  Mistake { line: @reader.line, message: "the {column} \"{@cell(column)}\" is listed twice" }
+}

@@ -1,0 +1,61 @@
+const header = "id,date,price,condition\n"
+
+fn mistake_in(parse: fn() fails Mistake) -> Text {
+  parse() catch e { return "{e.line}: {e.message}" }
+  "none"
+}
+
+fn sales_mistake(text: Str) -> Text {
+  mistake_in(() => { _ = sales(text) })
+}
+
+test "a spreadsheet's export is read" {
+  found = sales(
+    "\u{feff}Price, ID ,beds,Date,Condition\r\n 300000.50 ,\"1 Elm, rear\",3,2026-03-31,GOOD\r\n,,,,\r\n"
+  )
+  expect found.map(sale => "{sale.id}|{sale.date}|{sale.price.to_fixed(2)}|{sale.condition.name}")
+    == ["1 Elm, rear|2026-03-31|300,000.50|good"]
+}
+
+test "a header is needed, but rows aren't" {
+  expect sales(header).is_empty()
+  expect sales_mistake("") == "1: the header has no column named id"
+  expect sales_mistake("id,date,condition\n") == "1: the header has no column named price"
+}
+
+test "a price is a plain number above zero" {
+  price = each("0", "0.00", "-5", "$300", "300,000", "3e5")
+  expect sales_mistake("{header}a,2026-01-01,\"{price}\",good\n")
+    == "2: the price \"{price}\" isn't a plain number above zero, such as 1234.5"
+}
+
+test "a malformed sale is reported with its line" {
+  expect sales_mistake("{header}\na,2026-02-30,1,good\n")
+    == "3: the date \"2026-02-30\" isn't a date, such as 2026-03-31"
+  expect sales_mistake("{header} ,2026-02-01,1,good\n") == "2: the id is blank"
+  expect sales_mistake("{header}a,2026-02-01,1,\n") == "2: the condition is blank"
+  expect sales_mistake("{header}a,2026-02-01,300,000,good\n")
+    == "2: a row has a different number of cells than the header"
+}
+
+test "nothing may be listed twice, since row order would then decide" {
+  expect sales_mistake("{header}1 Elm,2026-01-01,1,good\n1 ELM ,2026-01-02,2,good\n")
+    == "3: the id \"1 ELM\" is listed twice"
+  expect mistake_in(() => { _ = index("month,index\n2026-01,1\n2026-01,2\n") })
+    == "3: the month \"2026-01\" is listed twice"
+  expect mistake_in(() => { _ = factors("condition,factor\ngood,1\nGood,2\n") })
+    == "3: the condition \"Good\" is listed twice"
+}
+
+test "the index and the factors are checked" {
+  expect index("month,index\n2026-13,1\n") fails Mistake { line: 2, .. }
+  expect index("month,index\n2026-12,0\n") fails Mistake { line: 2, .. }
+  expect factors("condition,factor\ngood,0\n") fails Mistake { line: 2, .. }
+}
+
+test "a damaged file is read or refused, and never crashes" (position: u16, new_byte: u8?) {
+  var bytes = copy "{header}\"a, b\",2026-01-01,1.5,good\nc,2026-01-02,20,fair\n".bytes
+  at = Int(position) % bytes.size
+  if new_byte is some(byte) { bytes[at] = byte } else { bytes.truncate(at) }
+  _ = sales_mistake(bytes.utf8_lossy())
+}
