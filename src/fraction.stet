@@ -33,6 +33,12 @@ pub fn Fraction.new(numerator: u64, denominator: u64 = 1) -> Fraction {
   Fraction { numerator: Nat.from_u64(numerator), denominator: Nat.from_u64(denominator) }
 }
 
+pub fn Fraction.ratio(take part: Nat, take whole: Nat) -> Fraction {
+  require not whole.is_zero()
+
+  Fraction { numerator: part, denominator: whole }
+}
+
 // Reads digits with an optional decimal point between them, such as 350000 or 1.025.
 pub fn Fraction.parse(text: Str) -> Fraction? {
   (whole, after_point) = text.cut('.')

@@ -1,0 +1,106 @@
+// Puts an appraisal into words and tables. This is the only place where numbers are rounded.
+import big { Nat }
+import printf
+import unicode
+import ./adjustment { Comparable, House, Obstacle }
+import ./fraction { Fraction }
+import ./quartiles
+import ./valuation { Appraisal, Estimate, Exclusion, Policy, Reason }
+
+pub fn render(appraisal: Appraisal, house: House, policy: Policy) -> Text {
+  var sections: List<Text> = [summary(appraisal, house, policy)]
+  if not appraisal.kept.is_empty() { sections.push(kept_table(appraisal, house)) }
+  if not appraisal.excluded.is_empty() { sections.push(excluded_table(appraisal.excluded)) }
+  sections.join("\n")
+}
+
+pub fn describe(obstacle: Obstacle) -> Text {
+  match obstacle {
+    :after_valuation_date => "sold after the valuation date"
+    :no_index(month) => "no index for {month}"
+    :no_factor(condition) => "no factor for the condition \"{condition.name}\""
+  }
+}
+
+fn summary(appraisal: Appraisal, house: House, policy: Policy) -> Text {
+  condition = printf.replace_control_chars(house.condition.name)
+  supplied = appraisal.kept.size + appraisal.excluded.size
+  heading = "Valuation date: {house.valuation_date}\nCondition: {condition}\n"
+    + "Sales kept: {appraisal.kept.size} of {supplied} (minimum {policy.minimum})\n\n"
+  estimate = appraisal.estimate else return heading + "No value: too few sales remain.\n"
+  rows: List<List<Text>> = [
+    ["Lower quartile", money(estimate.quartiles.lower)],
+    ["Median", money(estimate.quartiles.median)],
+    ["Upper quartile", money(estimate.quartiles.upper)],
+  ]
+
+  heading + unicode.format_table(rows, [:left, :right])
+}
+
+// The sales are in order of adjusted price, so that a reader can follow the weight to each
+// quartile.
+fn kept_table(appraisal: Appraisal, house: House) -> Text {
+  kept = appraisal.kept
+  var order = List.filled_by(kept.size, at => at)
+  order.sort_by(at => kept[at].sale.id[..])
+  order.sort_with((a, b) => kept[a].price.is_below(kept[b].price))
+
+  var rows: List<List<Text>> = [
+    ["Kept", "Sold", "Days", "Price", "x Index", "x Condition", "Adjusted"],
+  ]
+  for at in order { rows.push(comparable_cells(kept[at], house)) }
+  if appraisal.estimate is some(estimate) { add_weight_columns(edit rows, estimate, order) }
+
+  var alignments: List<unicode.Align> = [:left, :left]
+  alignments.grow_to(rows[0].size, :right)
+  unicode.format_table(rows, alignments)
+}
+
+fn comparable_cells(comparable: Comparable, house: House) -> List<Text> {
+  [
+    comparable.sale.id,
+    "{comparable.sale.date}",
+    "{valuation.age(comparable.sale, house.valuation_date)}",
+    money(comparable.sale.price),
+    comparable.index_ratio.to_fixed(4),
+    comparable.condition_ratio.to_fixed(4),
+    money(comparable.price),
+  ]
+}
+
+fn add_weight_columns(edit rows: List<List<Text>>, estimate: Estimate, order: [Int]) {
+  rows[0].append(["Weight", "Running"])
+  total = quartiles.sum_weights(estimate.points)
+  var running = Nat.zero()
+  for position, at in order {
+    weight = estimate.points[at].weight
+    running = running.add(weight)
+    rows[position + 1].append([percent(weight, total), percent(running, total)])
+  }
+}
+
+fn excluded_table(excluded: [Exclusion]) -> Text {
+  var rows: List<List<Text>> = [["Excluded", "Sold", "Price", "Why"]]
+  for Exclusion { sale, reason } in excluded.sorted_by(each => each.sale.id[..]) {
+    rows.push([sale.id, "{sale.date}", money(sale.price), explain(reason)])
+  }
+
+  unicode.format_table(rows, [:left, :left, :right])
+}
+
+fn explain(reason: Reason) -> Text {
+  match reason {
+    :cannot_adjust(obstacle) => describe(obstacle)
+    :outlier(price, fence) => {
+      side = if price.is_below(fence.median) { "below" } else { "above" }
+      "outlier: adjusts to {money(price)}, more than {money(fence.max_distance)} {side} "
+        + money(fence.median)
+    }
+  }
+}
+
+fn money(amount: Fraction) -> Text { amount.to_fixed(2) }
+
+fn percent(part: Nat, whole: Nat) -> Text {
+  Fraction.ratio(part, whole).times(Fraction(100)).to_fixed(2) + "%"
+}
