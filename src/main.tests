@@ -1,5 +1,7 @@
 // These tests run the real main on a simulated machine.
+import random
 import server/scenarios { CommandResult, run_command, start_command, write_file }
+import ./model
 
 const files = "--sales sales.csv --index index.csv --factors factors.csv"
 const usual = "{files} --date 2026-06-15 --condition Good"
@@ -84,5 +86,55 @@ test "a reader that goes away ends the tool with 141" with scenarios {
     process = start_command("{usual} --minimum 1")
     process.close_output()
     expect process.wait_for_exit(1m) == 141
+  })
+}
+
+fn write_shuffled(path: Str, header: Str, take rows: List<Text>, edit rng: random.Rng) {
+  rng.shuffle(edit rows)
+  write_file(path, "{header}\n{rows.join("\n")}")
+}
+
+fn run_shuffled(rows: [model.Row], minimum: Int, edit rng: random.Rng) -> CommandResult {
+  lines = List.filled_by(
+    rows.size,
+    at => "s{at},{rows[at].sold.date},{rows[at].price.amount},{rows[at].kind.name}",
+  )
+  write_shuffled("sales.csv", "id,date,price,condition", lines, edit rng)
+  write_shuffled("index.csv", "month,index", model.index_rows, edit rng)
+  write_shuffled("factors.csv", "condition,factor", model.factor_rows, edit rng)
+  run_command("{files} --date 2026-06-02 --condition good --half-weight-age 1 --minimum {minimum}")
+}
+
+// Returns the lines of the report's section that starts with `heading`.
+fn section(output: Str, heading: Str) -> List<Str> {
+  found = output.split_text("\n\n").first_where(part => part.starts_with(heading)) else return []
+  found.lines()
+}
+
+fn listed_sales(output: Str, heading: Str) -> List<Int> {
+  section(output, heading).filter_map(line => line.cut(' ').0.trim_prefix("s").to_int()).sorted()
+}
+
+type SmallMinimum = Int where 1 <= it <= 4
+
+test "the command agrees with a model, in any order of rows" (
+  rows: List<model.Row>,
+  minimum: SmallMinimum,
+  seed: u64,
+) with scenarios {
+  expected = model.answer(rows)
+  has_value = expected.kept.size >= minimum
+  with_tool(() => {
+    var rng = random.new(seed)
+    ran = run_shuffled(rows, minimum, edit rng)
+    expect ran.exit_code == if has_value { 0 } else { 1 }
+    expect listed_sales(ran.stdout, "Kept") == expected.kept
+    expect listed_sales(ran.stdout, "Excluded")
+      == List.filled_by(rows.size, at => at).filter(at => not expected.kept.has(at))
+
+    shown: List<Text> =
+      section(ran.stdout, "Lower quartile").map(line => "{line.words().last() else ""}")
+    expect shown == if has_value { expected.quartiles } else { [] }
+    expect run_shuffled(rows, minimum, edit rng) == ran
   })
 }

@@ -1,0 +1,24 @@
+#!/bin/sh
+# Values a house from 100,000 sales over ten years. Each has a twin from the same day in a dearer
+# group, so the weight lands exactly on the half, with weights that are thousands of bits long.
+set -e
+
+awk 'BEGIN {
+  print "month,index" > "index.csv"
+  for (m = 0; m < 120; m++) printf "%d-%02d,%d\n", 2017 + int(m / 12), m % 12 + 1, 100 + m > "index.csv"
+
+  print "id,date,price,condition"
+  for (i = 0; i < 50000; i++) {
+    m = i % 120
+    date = sprintf("%d-%02d-%02d", 2017 + int(m / 12), m % 12 + 1, int(i / 120) % 28 + 1)
+    printf "low%d,%s,%d,good\n", i, date, (100 + m) * (2000 - i % 101)
+    printf "high%d,%s,%d,good\n", i, date, (100 + m) * (2101 + i % 101)
+  }
+}' > sales.csv
+printf 'condition,factor\ngood,1.05\n' > factors.csv
+
+"$PROGRAM" --sales sales.csv --index index.csv --factors factors.csv \
+  --date 2026-12-31 --condition good --minimum 100000 > out
+
+# The neighbors are 2000 and 2101 times the last index level, which is 219.
+grep -qx 'Median  *449,059.50' out || { head out; exit 1; }
