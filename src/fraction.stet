@@ -140,6 +140,8 @@ pub proof fn midpoints_keep_order(
 
   scale = 2 * a.bottom() * b.bottom() * c.bottom() * d.bottom()
   gap = difference(a, c) * b.bottom() * d.bottom() + difference(b, d) * a.bottom() * c.bottom()
+
+  // Both midpoints' equations are brought to the same scale, and then subtracted.
   big.multiply_both_sides(
     second.bottom() * c.bottom() * d.bottom(),
     first.top() * 2 * a.bottom() * b.bottom(),
@@ -153,7 +155,6 @@ pub proof fn midpoints_keep_order(
   prove difference(first, second) * scale == gap * first.bottom() * second.bottom()
   prove gap <= 0
   prove scale > 0
-  prove gap * first.bottom() * second.bottom() <= 0
 }
 
 pub proof fn midpoint_is_between(middle: Fraction, a: Fraction, b: Fraction) {

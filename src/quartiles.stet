@@ -59,6 +59,8 @@ pub fn Quartiles.of(points: [Point]) -> Quartiles {
 
   sorted = sorted_by_price(points)
   (lower, middle, upper) = (quartile(sorted, 1), quartile(sorted, 2), quartile(sorted, 3))
+
+  // What holds of the sorted points holds of them in their first order.
   proof quartile_survives_reordering(sorted, points, 1, lower)
   proof quartile_survives_reordering(sorted, points, 2, middle)
   proof quartile_survives_reordering(sorted, points, 3, upper)
@@ -82,8 +84,6 @@ fn sorted_by_price(points: [Point]) -> List<Point> {
   // The sort only promises an order if its comparison always returns, and one that allocates could
   // run out of memory. So the proof rests on this check.
   for at in 1..sorted.size {
-    invariant is_sorted_by_price(sorted[..at])
-
     if sorted[at].price.is_below(sorted[at - 1].price) { panic("the prices were just sorted") }
     proof order_extends(sorted, at)
   }
@@ -128,11 +128,7 @@ pub fn sum_weights(points: [Point]) -> Nat {
   claim result.value() == total_weight(points)
 
   var total = Nat.zero()
-  for at, point in points {
-    invariant total.value() == total_weight(points[..at])
-
-    total = total.add(point.weight)
-  }
+  for point in points { total = total.add(point.weight) }
 
   total
 }
@@ -144,6 +140,7 @@ pub proof fn range_is_sound(points: [Point], found: Quartiles) {
   claim any point in points { difference(point.price, found.lower) <= 0 }
   claim any point in points { difference(found.upper, point.price) <= 0 }
 
+  // The three are in order, so it's enough to bound the outer two.
   quartiles_rise(points, 1, 2, found.lower, found.median)
   quartiles_rise(points, 2, 3, found.median, found.upper)
   quartile_is_in_range(points, 1, found.lower)
@@ -157,6 +154,7 @@ pub proof fn order_is_ignored(a: [Point], b: [Point], of_a: Quartiles, of_b: Qua
   claim difference(of_a.median, of_b.median) == 0
   claim difference(of_a.upper, of_b.upper) == 0
 
+  // Only one value meets each quartile's definition.
   quartile_is_unique(a, b, 1, of_a.lower, of_b.lower)
   quartile_is_unique(a, b, 2, of_a.median, of_b.median)
   quartile_is_unique(a, b, 3, of_a.upper, of_b.upper)

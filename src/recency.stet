@@ -26,7 +26,6 @@ pub fn weights(ages: [Age], half_weight_age: HalfWeightAge) -> List<Weight> {
 
   var scale = Nat.from_u64(1)
   for at, age in ages {
-    invariant scale.value() > 0
     invariant every done in ages[..at] { scale.value() % (half_weight_age + done) == 0 }
 
     scale = least_common_multiple(scale, half_weight_age + age)
@@ -53,32 +52,9 @@ fn least_common_multiple(a: Nat, b: Divisor) -> Nat {
 
   remainder = divide(a, b).remainder.to_u64() else panic("a remainder is below its divisor")
   missing_factor = b / b.gcd(Int(remainder))
-  multiple = a.mul(Nat.from_u64(u64(missing_factor)))
-  proof missing_factor_completes(a.value(), b, b.gcd(Int(remainder)))
-  prove every divisor: Divisor {
-    if a.value() % divisor == 0 { multiple.value() % divisor == 0 }
-  } by {
-    multiples_keep_divisors(a.value(), missing_factor, divisor)
-  }
-
-  multiple
+  a.mul(Nat.from_u64(u64(missing_factor)))
 }
 
 fn divide(dividend: Nat, divisor: Divisor) -> big.NatDivision {
   dividend.div_rem(Nat.from_u64(u64(divisor))) else panic("a divisor isn't zero")
-}
-
-proof fn multiples_keep_divisors(a: Int, factor: Int, divisor: Int) {
-  require a >= 0, factor >= 0, divisor > 0
-  claim if a % divisor == 0 { a * factor % divisor == 0 }
-
-  if a % divisor == 0 { prove a * factor == (a / divisor * factor) * divisor }
-}
-
-proof fn missing_factor_completes(a: Int, b: Int, common: Int) {
-  require a >= 0, b > 0, common > 0, b % common == 0, a % b % common == 0
-  claim b / common >= 1 and a * (b / common) % b == 0
-
-  prove a % b * (b / common) == (a % b / common) * b
-  prove a * (b / common) == (a / b * (b / common) + a % b / common) * b
 }

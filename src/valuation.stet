@@ -78,7 +78,6 @@ pub fn appraise(sales: [Sale], house: House, market: Market, policy: Policy) -> 
   var adjusted = List<Comparable>(), excluded = List<Exclusion>()
   for at, sale in sales {
     invariant every each in adjusted { is_usable(each, house, market) }
-    invariant every each in excluded { has_true_reason(each, house, market) }
     invariant every one: Sale {
       times_listed(one, adjusted, excluded) == sales[..at].count(each => identical(each, one))
     }
@@ -122,11 +121,6 @@ fn without_outliers(adjusted: [Comparable], edit excluded: List<Exclusion>) -> L
   fence = Fence.around(adjusted.map(comparable => comparable.price))
   var kept = List<Comparable>()
   for at, comparable in adjusted {
-    invariant every each in kept { is_among(each, adjusted) }
-    invariant every each in excluded {
-      is_among(each, old excluded) or is_outlier_among(each, adjusted)
-    }
-
     invariant every sale: Sale {
       times_listed(sale, kept, excluded) == times_listed(sale, adjusted[..at], old excluded)
     }

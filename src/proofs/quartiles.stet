@@ -22,28 +22,17 @@ proof fn weight_around(sorted: [Point], at: Int) {
 
   price = sorted[at].price
   prove weight_below(sorted[at..], price) == 0
-  prove weight_below(sorted[..at], price) <= total_weight(sorted[..at])
   prove weight_up_to(sorted[..at + 1], price) == total_weight(sorted[..at + 1])
   prove weight_up_to(sorted[at + 1..], price) >= 0
-}
-
-proof fn weights_survive_reordering(a: [Point], b: [Point], price: Fraction) {
-  require is_permutation(a, b)
-  claim total_weight(a) == total_weight(b)
-  claim weight_below(a, price) == weight_below(b, price)
-  claim weight_up_to(a, price) == weight_up_to(b, price)
 }
 
 proof fn quartile_survives_reordering(a: [Point], b: [Point], quarters: Int, answer: Fraction) {
   require is_permutation(a, b), is_quartile(a, quarters, answer)
   claim is_quartile(b, quarters, answer)
 
-  permutation_has_same_items(a, b)
   prove every point in a {
     reaches(a, quarters, point.price) == reaches(b, quarters, point.price)
       and passes(a, quarters, point.price) == passes(b, quarters, point.price)
-  } by {
-    weights_survive_reordering(a, b, point.price)
   }
 }
 
@@ -75,9 +64,6 @@ proof fn boundaries_rise(points: [Point], fewer: Int, more: Int, a: Fraction, b:
   require fewer <= more
   claim if reaches(points, fewer, a) and reaches(points, more, b) { difference(a, b) <= 0 }
   claim if passes(points, fewer, a) and passes(points, more, b) { difference(a, b) <= 0 }
-
-  prove total_weight(points) >= 0
-  prove fewer * total_weight(points) <= more * total_weight(points)
 
   if difference(b, a) < 0 { weight_accumulates(points, b, a) }
 }
@@ -151,6 +137,8 @@ proof fn quartile_is_unique(a: [Point], b: [Point], quarters: Int, of_a: Fractio
   claim difference(of_a, of_b) == 0
 
   quartile_survives_reordering(a, b, quarters, of_a)
+
+  // Neither is above the other.
   quartiles_rise(b, quarters, quarters, of_a, of_b)
   quartiles_rise(b, quarters, quarters, of_b, of_a)
 }
