@@ -19,3 +19,12 @@
    decides that.
 6. The order of the rows in my files never changes the answer.
 7. The value range never runs backward, or outside the prices of the sales that were used.
+
+## Other rules
+- Ids, conditions and column names are compared without regard to case or surrounding spaces.
+  Conditions are printed in lower case. Two sales of one house need different ids.
+- Blank rows are skipped, but a blank cell in a needed column is an error.
+- Kept sales are listed by adjusted price and then by id, and excluded ones by id.
+- A sale with several faults is shown with the first of these: its date, its month, its condition.
+- An option that's given twice is an error.
+- Control characters in ids and conditions are replaced when they're printed.
