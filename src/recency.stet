@@ -19,9 +19,7 @@ pub fn weights(ages: [Age], half_weight_age: HalfWeightAge) -> List<Weight> {
   }
 
   claim every i, newer in result {
-    every j, older in result {
-      if ages[i] < ages[j] { newer.value() > older.value() }
-    }
+    every j, older in result { (ages[i] < ages[j]) == (newer.value() > older.value()) }
   }
 
   var scale = Nat.from_u64(1)

@@ -60,7 +60,7 @@ fn comparable_cells(comparable: Comparable, house: House) -> List<Text> {
   [
     comparable.sale.id,
     "{comparable.sale.date}",
-    "{valuation.age(comparable.sale, house.valuation_date)}",
+    "{valuation.age(comparable.sale, house)}",
     money(comparable.sale.price),
     comparable.index_ratio.to_fixed(4),
     comparable.condition_ratio.to_fixed(4),

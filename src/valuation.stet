@@ -1,5 +1,5 @@
 // Values a house: adjusts the sales, removes outliers, and weighs the rest if there are enough.
-import time { Date }
+import time
 import ./adjustment { Comparable, House, Market, Obstacle, Sale, is_adjusted, is_covered }
 import ./fraction { Fraction }
 import ./outliers { Fence, is_outside }
@@ -36,18 +36,45 @@ spec fn times_listed(sale: Sale, kept: [Comparable], excluded: [Exclusion]) -> I
     + excluded.count(each => identical(each.sale, sale))
 }
 
-spec fn is_estimate_of(estimate: Estimate, kept: [Comparable]) -> Bool {
-  points = estimate.points
+spec fn days_old(sale: Sale, house: House) -> Int {
+  time.epoch_day(house.valuation_date) - time.epoch_day(sale.date)
+}
+
+// A sale weighs H / (H + its age), so its weight times this is the same for every sale.
+spec fn fading(sale: Sale, house: House, policy: Policy) -> Int {
+  policy.half_weight_age + days_old(sale, house)
+}
+
+spec fn are_weighted(points: [Point], kept: [Comparable], house: House, policy: Policy) -> Bool {
   points.size == kept.size
-    and are_quartiles(points, estimate.quartiles)
     and (every i in 0..kept.size { identical(points[i].price, kept[i].price) })
     and every i in 0..kept.size {
       every j in 0..kept.size {
-        if kept[i].sale.date > kept[j].sale.date {
-          points[i].weight.value() > points[j].weight.value()
-        }
+        points[i].weight.value() * fading(kept[i].sale, house, policy)
+          == points[j].weight.value() * fading(kept[j].sale, house, policy)
       }
     }
+}
+
+// Whatever the formula, a newer sale counts more, and two of one day count the same.
+spec fn favors_newer(points: [Point], kept: [Comparable]) -> Bool {
+  points.size == kept.size and every i in 0..kept.size {
+    every j in 0..kept.size {
+      (kept[i].sale.date > kept[j].sale.date)
+        == (points[i].weight.value() > points[j].weight.value())
+    }
+  }
+}
+
+spec fn is_estimate_of(
+  estimate: Estimate,
+  kept: [Comparable],
+  house: House,
+  policy: Policy,
+) -> Bool {
+  are_weighted(estimate.points, kept, house, policy)
+    and favors_newer(estimate.points, kept)
+    and are_quartiles(estimate.points, estimate.quartiles)
 }
 
 // Fails with an Obstacle if the market has no index level or no factor for the house itself.
@@ -71,7 +98,9 @@ pub fn appraise(sales: [Sale], house: House, market: Market, policy: Policy) -> 
     every each in result.excluded { has_true_reason(each, house, market) }
   }
 
-  claim if succeeds and result.estimate is some(found) { is_estimate_of(found, result.kept) }
+  claim if succeeds and result.estimate is some(found) {
+    is_estimate_of(found, result.kept, house, policy)
+  }
 
   _ = market.basis(house.valuation_date, house.condition)
 
@@ -92,7 +121,7 @@ pub fn appraise(sales: [Sale], house: House, market: Market, policy: Policy) -> 
 
   kept = without_outliers(adjusted, edit excluded)
   if kept.size < policy.minimum { return Appraisal { kept, excluded, estimate: none } }
-  estimate = weigh(kept, house.valuation_date, policy.half_weight_age)
+  estimate = weigh(kept, house, policy)
   Appraisal { kept, excluded, estimate }
 }
 
@@ -135,14 +164,18 @@ fn without_outliers(adjusted: [Comparable], edit excluded: List<Exclusion>) -> L
   kept
 }
 
-fn weigh(kept: [Comparable], valuation_date: Date, half_weight_age: HalfWeightAge) -> Estimate {
+fn weigh(kept: [Comparable], house: House, policy: Policy) -> Estimate {
   proved require kept.size > 0
-  claim is_estimate_of(result, kept)
+  claim is_estimate_of(result, kept, house, policy)
 
-  ages = kept.map(comparable => age(comparable.sale, valuation_date))
-  weights = recency.weights(ages, half_weight_age)
+  ages = kept.map(comparable => age(comparable.sale, house))
+  weights = recency.weights(ages, policy.half_weight_age)
   points = List.filled_by(kept.size, i => Point { price: kept[i].price, weight: weights[i] })
   Estimate { points, quartiles: Quartiles.of(points) }
 }
 
-pub fn age(sale: Sale, valuation_date: Date) -> Age { time.days_between(sale.date, valuation_date) }
+pub fn age(sale: Sale, house: House) -> Age {
+  claim result == days_old(sale, house)
+
+  time.days_between(sale.date, house.valuation_date)
+}
