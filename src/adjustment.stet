@@ -1,7 +1,7 @@
 // Brings one sale's price to the valuation date and to the house's condition.
 import time { Date, YearMonth }
 import unicode
-import ./fraction { Fraction, Positive }
+import ./fraction { Fraction, Positive, is_ratio }
 
 pub data Sale { id: Text, date: Date, price: Positive, condition: Condition }
 
@@ -45,11 +45,42 @@ pub spec fn is_adjusted(price: Fraction, sale: Sale, house: House, market: Marke
       * house_factor.top() * sale_factor.bottom()
 }
 
-pub spec fn is_true_of(obstacle: Obstacle, sale: Sale, house: House, market: Market) -> Bool {
+// Whether the ratios are the index change and the condition ratio, and multiply out to the price.
+spec fn has_true_working(comparable: Comparable, house: House, market: Market) -> Bool {
+  Comparable { sale, index_ratio, condition_ratio, price } = comparable
+  level_now = market.index.get(house.valuation_date.year_month()) else return false
+  level_then = market.index.get(sale.date.year_month()) else return false
+  house_factor = market.factors.get(house.condition) else return false
+  sale_factor = market.factors.get(sale.condition) else return false
+  is_ratio(index_ratio, level_now, level_then)
+    and is_ratio(condition_ratio, house_factor, sale_factor)
+    and price.top() * sale.price.bottom() * index_ratio.bottom() * condition_ratio.bottom()
+      == price.bottom() * sale.price.top() * index_ratio.top() * condition_ratio.top()
+}
+
+pub spec fn can_adjust(sale: Sale, house: House, market: Market) -> Bool {
+  sale.date <= house.valuation_date
+    and market.index.has(sale.date.year_month())
+    and market.factors.has(sale.condition)
+}
+
+pub spec fn is_usable(comparable: Comparable, house: House, market: Market) -> Bool {
+  can_adjust(comparable.sale, house, market)
+    and is_adjusted(comparable.price, comparable.sale, house, market)
+    and has_true_working(comparable, house, market)
+}
+
+// Whether the sale has this fault, and none that comes earlier: its date, its month, its condition.
+pub spec fn is_first_fault(obstacle: Obstacle, sale: Sale, house: House, market: Market) -> Bool {
+  is_late = sale.date > house.valuation_date
+  has_index = market.index.has(sale.date.year_month())
   match obstacle {
-    :after_valuation_date => sale.date > house.valuation_date
-    :no_index(month) => month == sale.date.year_month() and not market.index.has(month)
-    :no_factor(condition) => condition == sale.condition and not market.factors.has(condition)
+    :after_valuation_date => is_late
+    :no_index(month) => not is_late and not has_index and month == sale.date.year_month()
+    :no_factor(condition) => not is_late
+      and has_index
+      and condition == sale.condition
+      and not market.factors.has(condition)
   }
 }
 
@@ -59,13 +90,12 @@ pub spec fn is_covered(house: House, market: Market) -> Bool {
 
 pub fn adjust(sale: Sale, house: House, market: Market) -> Comparable {
   proved require is_covered(house, market)
+  claim succeeds == can_adjust(sale, house, market)
   claim if succeeds {
-    identical(result.sale, sale)
-      and sale.date <= house.valuation_date
-      and is_adjusted(result.price, sale, house, market)
+    identical(result.sale, sale) and is_usable(result, house, market)
   }
 
-  claim if fails Obstacle(obstacle) { is_true_of(obstacle, sale, house, market) }
+  claim if fails Obstacle(obstacle) { is_first_fault(obstacle, sale, house, market) }
 
   if sale.date > house.valuation_date { fail Obstacle.after_valuation_date }
   now = market.basis(house.valuation_date, house.condition)

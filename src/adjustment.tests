@@ -22,3 +22,8 @@ test "nothing is guessed for a sale that can't be adjusted" {
   expect adjusted("2025-06-01", "good") fails :no_index(_)
   expect adjusted("2026-06-01", "ruined") fails :no_factor(_)
 }
+
+test "a sale with several faults is refused for its date, and then for its month" {
+  expect adjusted("2026-07-01", "ruined") fails :after_valuation_date
+  expect adjusted("2026-03-01", "ruined") fails :no_index(_)
+}

@@ -1,6 +1,8 @@
 // Values a house: adjusts the sales, removes outliers, and weighs the rest if there are enough.
 import time
-import ./adjustment { Comparable, House, Market, Obstacle, Sale, is_adjusted, is_covered }
+import ./adjustment {
+  Comparable, House, Market, Obstacle, Sale, is_adjusted, is_covered, is_usable,
+}
 import ./fraction { Fraction }
 import ./outliers { Fence, is_outside }
 import ./quartiles { Point, Quartiles, are_quartiles }
@@ -18,14 +20,9 @@ pub data Estimate { points: List<Point>, quartiles: Quartiles }
 // It has no estimate if too few sales were kept.
 pub data Appraisal { kept: List<Comparable>, excluded: List<Exclusion>, estimate: Estimate? }
 
-spec fn is_usable(comparable: Comparable, house: House, market: Market) -> Bool {
-  comparable.sale.date <= house.valuation_date
-    and is_adjusted(comparable.price, comparable.sale, house, market)
-}
-
 spec fn has_true_reason(exclusion: Exclusion, house: House, market: Market) -> Bool {
   match exclusion.reason {
-    :cannot_adjust(obstacle) => adjustment.is_true_of(obstacle, exclusion.sale, house, market)
+    :cannot_adjust(obstacle) => adjustment.is_first_fault(obstacle, exclusion.sale, house, market)
     :outlier(price, fence) =>
       is_adjusted(price, exclusion.sale, house, market) and is_outside(fence, price)
   }
