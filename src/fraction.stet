@@ -1,6 +1,8 @@
 // Exact fractions of any size, which are never negative. Prices stay in this form until they're
 // printed, so rounding can't decide a comparison.
-import big { Nat }
+part proofs/fraction
+
+import big { Nat, power }
 
 // It isn't kept in lowest terms, so compare values with `is_below`, and not `==`.
 pub type Fraction { numerator: Nat, denominator: Nat } where not denominator.is_zero()
@@ -39,12 +41,34 @@ pub fn Fraction.ratio(take part: Nat, take whole: Nat) -> Fraction {
   Fraction { numerator: part, denominator: whole }
 }
 
-// Reads digits with an optional decimal point between them, such as 350000 or 1.025.
+spec fn is_digits(text: [u8]) -> Bool {
+  text.size > 0 and every c in text { '0' <= c <= '9' }
+}
+
+// Whether `text` is digits, with an optional decimal point between them, such as 350000 or 1.025.
+pub spec fn is_decimal(text: [u8]) -> Bool {
+  (whole, after_point) = text.cut('.')
+  is_digits(whole) and if after_point is some(places) { is_digits(places) }
+}
+
+// Whether `number` is the digits before the point, plus those after it over a power of ten.
+pub spec fn is_written_as(number: Fraction, text: [u8]) -> Bool {
+  (whole, after_point) = text.cut('.')
+  places = after_point else []
+  scale = power(10, places.size)
+  number.top() * scale
+    == number.bottom() * (value_of_digits(whole, 10) * scale + value_of_digits(places, 10))
+}
+
 pub fn Fraction.parse(text: Str) -> Fraction? {
+  claim (result is not none) == is_decimal(text)
+  claim if result is some(number) { is_written_as(number, text) }
+
   (whole, after_point) = text.cut('.')
   if whole.is_empty() or after_point == "" { return none }
   places = after_point else ""
   numerator = try Nat.parse_decimal(whole + places, max_digits: text.size)
+  proof digits_join(whole, places)
   Fraction { numerator, denominator: Nat.from_u64(10).pow(places.size) }
 }
 

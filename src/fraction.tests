@@ -28,3 +28,8 @@ test "arithmetic loses nothing" {
   expect is_same(Fraction(1, 3).distance(Fraction(1, 2)), Fraction(1, 6))
   expect is_same(Fraction(1, 2).distance(Fraction(1, 3)), Fraction(1, 6))
 }
+
+test "a number may be longer than the library's default of 5,000 digits" {
+  zeros = "0".repeat(5_000)
+  expect is_same(number("3{zeros}").over(number("2{zeros}.{zeros}")), Fraction(3, 2))
+}

@@ -1,0 +1,8 @@
+part of fraction
+
+proof fn digits_join(high: [u8], low: [u8]) {
+  claim value_of_digits(high + low, 10)
+    == value_of_digits(high, 10) * power(10, low.size) + value_of_digits(low, 10)
+
+  if low.size > 0 { digits_join(high, low[..low.size - 1]) }
+}
