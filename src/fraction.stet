@@ -28,6 +28,8 @@ pub spec fn difference(a: Fraction, b: Fraction) -> Int {
   a.top() * b.bottom() - b.top() * a.bottom()
 }
 
+pub spec fn has_same_value(a: Fraction, b: Fraction) -> Bool { difference(a, b) == 0 }
+
 pub fn Fraction.new(numerator: u64, denominator: u64 = 1) -> Fraction {
   require denominator > 0
   claim result.top() == numerator and result.bottom() == denominator
@@ -72,16 +74,36 @@ pub fn Fraction.parse(text: Str) -> Fraction? {
   Fraction { numerator, denominator: Nat.from_u64(10).pow(places.size) }
 }
 
+// The whole number that's nearest to `number * scale`. Of two that are as near, it's the higher.
+pub spec fn nearest_units(number: Fraction, scale: Int) -> Int {
+  claim -number.bottom() < 2 * (result * number.bottom() - number.top() * scale) <= number.bottom()
+
+  (2 * number.top() * scale + number.bottom()).floor_div(2 * number.bottom())
+}
+
+pub spec fn fixed_text(number: Fraction, places: Int) -> [u8] {
+  scale = power(10, places)
+  units = nearest_units(number, scale)
+  decimal_with_commas(units / scale) + ['.'] + zero_padded(units % scale, places)
+}
+
 // Rounds to `places` decimal places, with a half going up, and groups the thousands.
 pub fn Fraction.to_fixed(self, places: Size) -> Text {
   require places > 0
+  claim result == fixed_text(self, places)
 
-  scaled = @numerator.mul(Nat.from_u64(10).pow(places)).to_integer()
+  scale = Nat.from_u64(10).pow(places)
+  scaled = @numerator.mul(scale).to_integer()
   units =
     scaled.div_rounded(@denominator.to_integer(), :half_up) else panic("a denominator isn't zero")
-  digits = units.decimal().pad_start(places + 1, '0')
-  point = digits.size - places
-  "{digits[..point]}.{digits[point..]}".with_commas()
+  prove units.magnitude.value() == nearest_units(self, scale.value())
+  parts = units.magnitude.div_rem(scale) else panic("a power of ten isn't zero")
+  whole = parts.quotient.decimal().with_commas()
+  after_point = parts.remainder.decimal().pad_start(places, '0')
+  prove whole == decimal_with_commas(parts.quotient.value())
+  proof digits_are_single_bytes(decimal(parts.remainder.value()))
+  prove after_point == zero_padded(parts.remainder.value(), places)
+  "{whole}.{after_point}"
 }
 
 pub fn Fraction.is_zero(self) -> Bool {
@@ -144,6 +166,29 @@ pub fn Fraction.distance(self, other: Fraction) -> Fraction {
     numerator: own.sub(others).magnitude,
     denominator: @denominator.mul(other.denominator),
   }
+}
+
+// How a number prints depends on its value alone, and not on the terms that it was worked out in.
+pub proof fn equal_values_print_alike(a: Fraction, b: Fraction, places: Int) {
+  require has_same_value(a, b)
+  claim fixed_text(a, places) == fixed_text(b, places)
+
+  rounding_keeps_order(a, b, power(10, places))
+  rounding_keeps_order(b, a, power(10, places))
+}
+
+// Rounding can't turn a range backward.
+pub proof fn rounding_keeps_order(a: Fraction, b: Fraction, scale: Int) {
+  require scale > 0, difference(a, b) <= 0
+  claim nearest_units(a, scale) <= nearest_units(b, scale)
+
+  (low, high) = (2 * nearest_units(a, scale) - 1, 2 * nearest_units(b, scale) + 1)
+  prove low * a.bottom() <= 2 * scale * a.top()
+  prove 2 * scale * b.top() < high * b.bottom()
+  prove low * a.bottom() * b.bottom() <= 2 * scale * a.top() * b.bottom()
+  prove 2 * scale * b.top() * a.bottom() < high * b.bottom() * a.bottom()
+  prove 2 * scale * difference(a, b) <= 0
+  prove low < high
 }
 
 pub proof fn order_is_transitive(a: Fraction, b: Fraction, c: Fraction) {

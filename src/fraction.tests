@@ -33,3 +33,8 @@ test "a number may be longer than the library's default of 5,000 digits" {
   zeros = "0".repeat(5_000)
   expect is_same(number("3{zeros}").over(number("2{zeros}.{zeros}")), Fraction(3, 2))
 }
+
+test "what's printed with enough places reads back" (whole: u32, thousandths: u16) {
+  value = Fraction(u64(whole) * 1000 + u64(thousandths), 1000)
+  expect is_same(number(value.to_fixed(3).replace(",", "")), value)
+}
