@@ -156,7 +156,14 @@ pub fn Fraction.midpoint(self, other: Fraction) -> Fraction {
   }
 }
 
+// Whether `distance` is how far apart `a` and `b` are.
+pub spec fn is_distance(distance: Fraction, a: Fraction, b: Fraction) -> Bool {
+  distance.top() * a.bottom() * b.bottom()
+    == distance.bottom() * max(difference(a, b), difference(b, a))
+}
+
 pub fn Fraction.distance(self, other: Fraction) -> Fraction {
+  claim is_distance(result, self, other)
   claim result.top() == max(difference(self, other), difference(other, self))
   claim result.bottom() == @bottom() * other.bottom()
 

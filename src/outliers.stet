@@ -1,7 +1,7 @@
 // The outlier test. It measures spread by the median distance from the median, because a wild price
 // can't stretch that to hide itself, even among three sales. Fences at the quartiles need five.
-import ./fraction { Fraction, difference }
-import ./quartiles
+import ./fraction { Fraction, difference, is_distance }
+import ./quartiles { is_median }
 
 // For normally distributed prices, this is about three standard deviations.
 const median_distances_allowed = Fraction(9, 2)
@@ -11,14 +11,47 @@ const share_always_allowed = Fraction(1, 10)
 
 pub data Fence { median: Fraction, max_distance: Fraction }
 
+spec fn are_distances(distances: [Fraction], prices: [Fraction], median: Fraction) -> Bool {
+  distances.size == prices.size
+    and every i in 0..prices.size { is_distance(distances[i], prices[i], median) }
+}
+
+// Whether the fence stands at 4.5 times `spread` or at a tenth of its median, whichever is further.
+// The numbers are README.md's, and are written out so that the constants above are checked too.
+spec fn has_width_for(fence: Fence, spread: Fraction) -> Bool {
+  Fence { median, max_distance } = fence
+  past_spread = 2 * max_distance.top() * spread.bottom() - 9 * spread.top() * max_distance.bottom()
+  past_share = 10 * max_distance.top() * median.bottom() - median.top() * max_distance.bottom()
+  min(past_spread, past_share) == 0
+}
+
+// Whether this is the fence that README.md describes. Its spread is the median distance of the
+// prices from their median.
+pub spec fn is_fence_of(fence: Fence, prices: [Fraction]) -> Bool {
+  is_median(prices, fence.median) and any distances: List<Fraction> {
+    are_distances(distances, prices, fence.median) and any spread: Fraction {
+      is_median(distances, spread) and has_width_for(fence, spread)
+    }
+  }
+}
+
 pub fn Fence.around(prices: [Fraction]) -> Fence {
   require prices.size > 0
+  claim is_fence_of(result, prices)
 
   median = quartiles.median(prices)
-  by_spread =
-    quartiles.median(prices.map(price => price.distance(median))).times(median_distances_allowed)
+  distances = prices.map(price => price.distance(median))
+  spread = quartiles.median(distances)
+  by_spread = spread.times(median_distances_allowed)
   by_share = median.times(share_always_allowed)
-  Fence { median, max_distance: if by_spread.is_below(by_share) { by_share } else { by_spread } }
+  fence = Fence {
+    median,
+    max_distance: if by_spread.is_below(by_share) { by_share } else { by_spread },
+  }
+
+  prove are_distances(distances, prices, fence.median)
+  prove has_width_for(fence, spread)
+  fence
 }
 
 // Whether `price` is more than the fence's distance from its median. One that's on it is kept.

@@ -67,11 +67,25 @@ pub fn Quartiles.of(points: [Point]) -> Quartiles {
   Quartiles { lower, median: middle, upper }
 }
 
+spec fn equally_weighted(prices: [Fraction]) -> [Point] {
+  prices.map(price => Point { price, weight: Nat { limbs: [1] } })
+}
+
 // The ordinary median, in which every price counts the same.
+pub spec fn is_median(prices: [Fraction], answer: Fraction) -> Bool {
+  is_quartile(equally_weighted(prices), 2, answer)
+}
+
 pub fn median(prices: [Fraction]) -> Fraction {
   require prices.size > 0
+  claim is_median(prices, result)
 
-  quartile(sorted_by_price(prices.map(price => Point { price, weight: Nat.from_u64(1) })), 2)
+  points = prices.map(price => Point { price, weight: Nat { limbs: [1] } })
+  sorted = sorted_by_price(points)
+  middle = quartile(sorted, 2)
+  proof quartile_survives_reordering(sorted, points, 2, middle)
+  prove identical(points, equally_weighted(prices))
+  middle
 }
 
 fn sorted_by_price(points: [Point]) -> List<Point> {

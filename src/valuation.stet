@@ -1,10 +1,10 @@
 // Values a house: adjusts the sales, removes outliers, and weighs the rest if there are enough.
 import time
 import ./adjustment {
-  Comparable, House, Market, Obstacle, Sale, is_adjusted, is_covered, is_usable,
+  Comparable, House, Market, Obstacle, Sale, can_adjust, is_adjusted, is_covered, is_usable,
 }
 import ./fraction { Fraction }
-import ./outliers { Fence, is_outside }
+import ./outliers { Fence, is_fence_of, is_outside }
 import ./quartiles { Point, Quartiles, are_quartiles }
 import ./recency { Age, HalfWeightAge }
 
@@ -25,6 +25,37 @@ spec fn has_true_reason(exclusion: Exclusion, house: House, market: Market) -> B
     :cannot_adjust(obstacle) => adjustment.is_first_fault(obstacle, exclusion.sale, house, market)
     :outlier(price, fence) =>
       is_adjusted(price, exclusion.sale, house, market) and is_outside(fence, price)
+  }
+}
+
+// Whether `adjusted` has all the sales that can be adjusted, and no others.
+spec fn are_adjusted(adjusted: [Comparable], sales: [Sale], house: House, market: Market) -> Bool {
+  identical(adjusted.map(each => each.sale), sales.filter(sale => can_adjust(sale, house, market)))
+    and every each in adjusted { is_usable(each, house, market) }
+}
+
+// Whether the sales inside this fence are the ones that were kept, and every outlier names it.
+spec fn is_split_by(
+  fence: Fence,
+  adjusted: [Comparable],
+  kept: [Comparable],
+  excluded: [Exclusion],
+) -> Bool {
+  identical(kept, adjusted.filter(each => not is_outside(fence, each.price)))
+    and every each in excluded {
+      if each.reason is :outlier(_, named) { identical(named, fence) }
+    }
+}
+
+// Whether one fence, set from all of the adjusted prices, decided which were kept.
+spec fn is_screened(adjusted: [Comparable], kept: [Comparable], excluded: [Exclusion]) -> Bool {
+  if adjusted.size == 0 {
+    return kept.size == 0 and every each in excluded { each.reason is :cannot_adjust(_) }
+  }
+
+  any fence: Fence {
+    is_fence_of(fence, adjusted.map(each => each.price))
+      and is_split_by(fence, adjusted, kept, excluded)
   }
 }
 
@@ -95,6 +126,13 @@ pub fn appraise(sales: [Sale], house: House, market: Market, policy: Policy) -> 
     every each in result.excluded { has_true_reason(each, house, market) }
   }
 
+  claim if succeeds {
+    any adjusted: List<Comparable> {
+      are_adjusted(adjusted, sales, house, market)
+        and is_screened(adjusted, result.kept, result.excluded)
+    }
+  }
+
   claim if succeeds and result.estimate is some(found) {
     is_estimate_of(found, result.kept, house, policy)
   }
@@ -103,7 +141,8 @@ pub fn appraise(sales: [Sale], house: House, market: Market, policy: Policy) -> 
 
   var adjusted = List<Comparable>(), excluded = List<Exclusion>()
   for at, sale in sales {
-    invariant every each in adjusted { is_usable(each, house, market) }
+    invariant are_adjusted(adjusted, sales[..at], house, market)
+    invariant every each in excluded { each.reason is :cannot_adjust(_) }
     invariant every one: Sale {
       times_listed(one, adjusted, excluded) == sales[..at].count(each => identical(each, one))
     }
@@ -134,6 +173,8 @@ spec fn is_outlier_among(exclusion: Exclusion, adjusted: [Comparable]) -> Bool {
 
 // The fence is set once, from all of the prices, so removing one outlier never makes another.
 fn without_outliers(adjusted: [Comparable], edit excluded: List<Exclusion>) -> List<Comparable> {
+  proved require every each in excluded { each.reason is :cannot_adjust(_) }
+  claim is_screened(adjusted, result, excluded)
   claim every each in result { is_among(each, adjusted) }
   claim every each in excluded {
     is_among(each, old excluded) or is_outlier_among(each, adjusted)
@@ -147,6 +188,7 @@ fn without_outliers(adjusted: [Comparable], edit excluded: List<Exclusion>) -> L
   fence = Fence.around(adjusted.map(comparable => comparable.price))
   var kept = List<Comparable>()
   for at, comparable in adjusted {
+    invariant is_split_by(fence, adjusted[..at], kept, excluded)
     invariant every sale: Sale {
       times_listed(sale, kept, excluded) == times_listed(sale, adjusted[..at], old excluded)
     }
