@@ -207,6 +207,22 @@ pub proof fn order_is_transitive(a: Fraction, b: Fraction, c: Fraction) {
     == difference(a, b) * c.bottom() + difference(b, c) * a.bottom()
 }
 
+pub proof fn equal_values_compare_alike(
+  a: Fraction,
+  like_a: Fraction,
+  b: Fraction,
+  like_b: Fraction,
+) {
+  require has_same_value(a, like_a), has_same_value(b, like_b)
+  claim (difference(a, b) < 0) == (difference(like_a, like_b) < 0)
+  claim (difference(a, b) <= 0) == (difference(like_a, like_b) <= 0)
+
+  order_is_transitive(like_a, a, b)
+  order_is_transitive(like_a, b, like_b)
+  order_is_transitive(a, like_a, like_b)
+  order_is_transitive(a, like_b, b)
+}
+
 pub proof fn midpoints_keep_order(
   first: Fraction,
   a: Fraction,

@@ -2,7 +2,8 @@
 part proofs/quartiles
 
 import big { Nat }
-import ./fraction { Fraction, difference, is_midpoint }
+import ./fraction { Fraction, difference, has_same_value, is_midpoint }
+import ./matching { values_match }
 
 pub type Weight = Nat where not it.is_zero()
 pub data Point { price: Fraction, weight: Weight }
@@ -172,4 +173,69 @@ pub proof fn order_is_ignored(a: [Point], b: [Point], of_a: Quartiles, of_b: Qua
   quartile_is_unique(a, b, 1, of_a.lower, of_b.lower)
   quartile_is_unique(a, b, 2, of_a.median, of_b.median)
   quartile_is_unique(a, b, 3, of_a.upper, of_b.upper)
+}
+
+// Whether weights that have the same key are all in the ratio of `a_scale` to `b_scale`.
+pub spec fn weights_match<K: Exact>(
+  a: [Point],
+  a_keys: [K],
+  a_scale: Int,
+  b: [Point],
+  b_keys: [K],
+  b_scale: Int,
+) -> Bool {
+  a.size == a_keys.size
+    and b.size == b_keys.size
+    and a_scale > 0
+    and b_scale > 0
+    and every i in 0..a.size {
+      every j in 0..b.size {
+        if identical(a_keys[i], b_keys[j]) {
+          b_scale * a[i].weight.value() == a_scale * b[j].weight.value()
+        }
+      }
+    }
+}
+
+// A quartile depends on the prices' values and the weights' ratios, and not on their order or
+// terms.
+pub proof fn quartiles_match<K: Exact>(
+  a: [Point],
+  a_keys: [K],
+  a_scale: Int,
+  b: [Point],
+  b_keys: [K],
+  b_scale: Int,
+  quarters: Int,
+  of_a: Fraction,
+  of_b: Fraction,
+) {
+  require values_match(a.map(point => point.price), a_keys, b.map(point => point.price), b_keys)
+  require weights_match(a, a_keys, a_scale, b, b_keys, b_scale)
+  require is_quartile(a, quarters, of_a), is_quartile(b, quarters, of_b)
+  claim has_same_value(of_a, of_b)
+
+  prove every price: Fraction {
+    reaches(a, quarters, price) == reaches(b, quarters, price)
+      and passes(a, quarters, price) == passes(b, quarters, price)
+  } by {
+    boundaries_match(a, a_keys, a_scale, b, b_keys, b_scale, quarters, price)
+  }
+
+  quartile_is_no_higher(a, b, quarters, of_a, of_b)
+  quartile_is_no_higher(b, a, quarters, of_b, of_a)
+}
+
+pub proof fn medians_match<K: Exact>(
+  a: [Fraction],
+  a_keys: [K],
+  b: [Fraction],
+  b_keys: [K],
+  of_a: Fraction,
+  of_b: Fraction,
+) {
+  require values_match(a, a_keys, b, b_keys), is_median(a, of_a), is_median(b, of_b)
+  claim has_same_value(of_a, of_b)
+
+  quartiles_match(equally_weighted(a), a_keys, 1, equally_weighted(b), b_keys, 1, 2, of_a, of_b)
 }

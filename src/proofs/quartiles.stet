@@ -142,3 +142,143 @@ proof fn quartile_is_unique(a: [Point], b: [Point], quarters: Int, of_a: Fractio
   quartiles_rise(b, quarters, quarters, of_a, of_b)
   quartiles_rise(b, quarters, quarters, of_b, of_a)
 }
+
+proof fn scaled_sums_match<K: Exact>(
+  a: [Point],
+  a_keys: [K],
+  a_scale: Int,
+  b: [Point],
+  b_keys: [K],
+  b_scale: Int,
+  part: fn(Point) -> Int,
+) {
+  require a.size == a_keys.size, b.size == b_keys.size, is_permutation(a_keys, b_keys)
+  require every i in 0..a.size {
+    every j in 0..b.size {
+      if identical(a_keys[i], b_keys[j]) { b_scale * part(a[i]) == a_scale * part(b[j]) }
+    }
+  }
+
+  claim b_scale * a.sum(part) == a_scale * b.sum(part)
+
+  matching.sums_match(
+    a.map(point => b_scale * part(point)),
+    a_keys,
+    b.map(point => a_scale * part(point)),
+    b_keys,
+  )
+  sum_scaled(a, b_scale, part, point => b_scale * part(point))
+  sum_scaled(b, a_scale, part, point => a_scale * part(point))
+}
+
+proof fn boundaries_match<K: Exact>(
+  a: [Point],
+  a_keys: [K],
+  a_scale: Int,
+  b: [Point],
+  b_keys: [K],
+  b_scale: Int,
+  quarters: Int,
+  price: Fraction,
+) {
+  require values_match(a.map(point => point.price), a_keys, b.map(point => point.price), b_keys)
+  require weights_match(a, a_keys, a_scale, b, b_keys, b_scale)
+  claim reaches(a, quarters, price) == reaches(b, quarters, price)
+  claim passes(a, quarters, price) == passes(b, quarters, price)
+
+  prove every i in 0..a.size {
+    every j in 0..b.size {
+      if identical(a_keys[i], b_keys[j]) {
+        (difference(a[i].price, price) < 0) == (difference(b[j].price, price) < 0)
+          and (difference(a[i].price, price) <= 0) == (difference(b[j].price, price) <= 0)
+      }
+    }
+  } by {
+    fraction.equal_values_compare_alike(a[i].price, b[j].price, price, price)
+  }
+
+  scaled_sums_match(a, a_keys, a_scale, b, b_keys, b_scale, point => point.weight.value())
+  scaled_sums_match(
+    a,
+    a_keys,
+    a_scale,
+    b,
+    b_keys,
+    b_scale,
+    point => if difference(point.price, price) < 0 { point.weight.value() } else { 0 },
+  )
+  scaled_sums_match(
+    a,
+    a_keys,
+    a_scale,
+    b,
+    b_keys,
+    b_scale,
+    point => if difference(point.price, price) <= 0 { point.weight.value() } else { 0 },
+  )
+  shares_compare_alike(
+    weight_below(a, price),
+    total_weight(a),
+    a_scale,
+    weight_below(b, price),
+    total_weight(b),
+    b_scale,
+    quarters,
+  )
+  shares_compare_alike(
+    weight_up_to(a, price),
+    total_weight(a),
+    a_scale,
+    weight_up_to(b, price),
+    total_weight(b),
+    b_scale,
+    quarters,
+  )
+}
+
+proof fn shares_compare_alike(
+  a_part: Int,
+  a_total: Int,
+  a_scale: Int,
+  b_part: Int,
+  b_total: Int,
+  b_scale: Int,
+  quarters: Int,
+) {
+  require a_scale > 0,
+    b_scale > 0,
+    b_scale * a_part == a_scale * b_part,
+    b_scale * a_total == a_scale * b_total
+  claim (4 * a_part < quarters * a_total) == (4 * b_part < quarters * b_total)
+  claim (4 * a_part <= quarters * a_total) == (4 * b_part <= quarters * b_total)
+
+  prove b_scale * (4 * a_part - quarters * a_total) == a_scale * (4 * b_part - quarters * b_total)
+}
+
+proof fn quartile_is_no_higher(
+  a: [Point],
+  b: [Point],
+  quarters: Int,
+  of_a: Fraction,
+  of_b: Fraction,
+) {
+  require is_quartile(a, quarters, of_a), is_quartile(b, quarters, of_b)
+  require every price: Fraction {
+    reaches(a, quarters, price) == reaches(b, quarters, price)
+      and passes(a, quarters, price) == passes(b, quarters, price)
+  }
+
+  claim difference(of_a, of_b) <= 0
+
+  prove every low in a {
+    every high in a {
+      if reaches(a, quarters, low.price)
+          and passes(a, quarters, high.price)
+          and is_midpoint(of_a, low.price, high.price) {
+        difference(of_a, of_b) <= 0
+      }
+    }
+  } by {
+    midpoint_is_below_quartile(b, quarters, quarters, low.price, high.price, of_a, of_b)
+  }
+}

@@ -1,0 +1,37 @@
+// Terms for proving that order doesn't matter. Two runs on reordered sales may reach the same
+// values in different terms, so their lists needn't be permutations of each other. Each item is
+// therefore labeled with a key, which is the sale that it came from, and items are compared by key.
+import ./fraction { Fraction, has_same_value }
+
+// Whether the lists have the same keys in any order, and the same value wherever the keys are
+// alike.
+pub spec fn values_match<K: Exact>(a: [Fraction], a_keys: [K], b: [Fraction], b_keys: [K]) -> Bool {
+  a.size == a_keys.size
+    and b.size == b_keys.size
+    and is_permutation(a_keys, b_keys)
+    and every i in 0..a.size {
+      every j in 0..b.size {
+        if identical(a_keys[i], b_keys[j]) { has_same_value(a[i], b[j]) }
+      }
+    }
+}
+
+pub proof fn sums_match<K: Exact>(a: [Int], a_keys: [K], b: [Int], b_keys: [K]) {
+  require a.size == a_keys.size, b.size == b_keys.size, is_permutation(a_keys, b_keys)
+  require every i in 0..a.size {
+    every j in 0..b.size {
+      if identical(a_keys[i], b_keys[j]) { a[i] == b[j] }
+    }
+  }
+
+  decreases a.size
+  claim a.sum() == b.sum()
+
+  permutation_size(a_keys, b_keys)
+  permutation_has_same_items(a_keys, b_keys)
+  last = a.size - 1
+  if last >= 0 and b_keys.find_where(key => identical(key, a_keys[last])) is some(twin) {
+    prove is_permutation(a_keys[..last], b_keys.without(twin))
+    sums_match(a[..last], a_keys[..last], b.without(twin), b_keys.without(twin))
+  }
+}
