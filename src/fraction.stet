@@ -223,6 +223,85 @@ pub proof fn equal_values_compare_alike(
   order_is_transitive(a, like_b, b)
 }
 
+// Whether `number` is `top / bottom`.
+pub spec fn has_value(number: Fraction, top: Int, bottom: Int) -> Bool {
+  bottom > 0 and number.top() * bottom == number.bottom() * top
+}
+
+// Fractions compare as their values do, whatever terms those are given in.
+pub proof fn compare_by_value(
+  a: Fraction,
+  a_top: Int,
+  a_bottom: Int,
+  b: Fraction,
+  b_top: Int,
+  b_bottom: Int,
+) {
+  require has_value(a, a_top, a_bottom), has_value(b, b_top, b_bottom)
+  claim (difference(a, b) < 0) == (a_top * b_bottom < b_top * a_bottom)
+  claim has_same_value(a, b) == (a_top * b_bottom == b_top * a_bottom)
+
+  big.multiply_both_sides(b.bottom() * b_bottom, a.top() * a_bottom, a.bottom() * a_top)
+  big.multiply_both_sides(a.bottom() * a_bottom, b.top() * b_bottom, b.bottom() * b_top)
+  prove difference(a, b) * (a_bottom * b_bottom)
+    == (a_top * b_bottom - b_top * a_bottom) * (a.bottom() * b.bottom())
+  prove a_bottom * b_bottom > 0 and a.bottom() * b.bottom() > 0
+}
+
+pub proof fn equal_ratios_compare_alike(
+  a: Fraction,
+  like_a: Fraction,
+  top: Int,
+  bottom: Int,
+  like_top: Int,
+  like_bottom: Int,
+) {
+  require has_same_value(a, like_a),
+    bottom > 0,
+    like_bottom > 0,
+    top * like_bottom == like_top * bottom
+  claim (a.top() * bottom < top * a.bottom())
+    == (like_a.top() * like_bottom < like_top * like_a.bottom())
+  claim (a.top() * bottom == top * a.bottom())
+    == (like_a.top() * like_bottom == like_top * like_a.bottom())
+
+  big.multiply_both_sides(
+    bottom * like_bottom,
+    a.top() * like_a.bottom(),
+    like_a.top() * a.bottom(),
+  )
+  big.multiply_both_sides(a.bottom() * like_a.bottom(), top * like_bottom, like_top * bottom)
+  prove (a.top() * bottom - top * a.bottom()) * (like_a.bottom() * like_bottom)
+    == (like_a.top() * like_bottom - like_top * like_a.bottom()) * (a.bottom() * bottom)
+  prove like_a.bottom() * like_bottom > 0 and a.bottom() * bottom > 0
+}
+
+// Equal values are equally far apart. Both sides are distances, times all four denominators.
+pub proof fn equal_values_are_as_far_apart(
+  a: Fraction,
+  like_a: Fraction,
+  b: Fraction,
+  like_b: Fraction,
+) {
+  require has_same_value(a, like_a), has_same_value(b, like_b)
+  claim max(difference(a, b), difference(b, a)) * (like_a.bottom() * like_b.bottom())
+    == max(difference(like_a, like_b), difference(like_b, like_a)) * (a.bottom() * b.bottom())
+
+  big.multiply_both_sides(
+    b.bottom() * like_b.bottom(),
+    a.top() * like_a.bottom(),
+    like_a.top() * a.bottom(),
+  )
+  big.multiply_both_sides(
+    a.bottom() * like_a.bottom(),
+    b.top() * like_b.bottom(),
+    like_b.top() * b.bottom(),
+  )
+  prove difference(a, b) * (like_a.bottom() * like_b.bottom())
+    == difference(like_a, like_b) * (a.bottom() * b.bottom())
+  equal_values_compare_alike(a, like_a, b, like_b)
+}
+
 pub proof fn midpoints_keep_order(
   first: Fraction,
   a: Fraction,

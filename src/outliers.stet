@@ -1,6 +1,9 @@
 // The outlier test. It measures spread by the median distance from the median, because a wild price
 // can't stretch that to hide itself, even among three sales. Fences at the quartiles need five.
-import ./fraction { Fraction, difference, is_distance }
+part proofs/outliers
+
+import ./fraction { Fraction, difference, has_same_value, is_distance }
+import ./matching { values_match }
 import ./quartiles { is_median }
 
 // For normally distributed prices, this is about three standard deviations.
@@ -25,13 +28,17 @@ spec fn has_width_for(fence: Fence, spread: Fraction) -> Bool {
   min(past_spread, past_share) == 0
 }
 
+spec fn has_width_from(fence: Fence, distances: [Fraction]) -> Bool {
+  any spread: Fraction {
+    is_median(distances, spread) and has_width_for(fence, spread)
+  }
+}
+
 // Whether this is the fence that README.md describes. Its spread is the median distance of the
 // prices from their median.
 pub spec fn is_fence_of(fence: Fence, prices: [Fraction]) -> Bool {
   is_median(prices, fence.median) and any distances: List<Fraction> {
-    are_distances(distances, prices, fence.median) and any spread: Fraction {
-      is_median(distances, spread) and has_width_for(fence, spread)
-    }
+    are_distances(distances, prices, fence.median) and has_width_from(fence, distances)
   }
 }
 
@@ -65,4 +72,59 @@ pub fn Fence.rejects(self, price: Fraction) -> Bool {
   claim result == is_outside(self, price)
 
   @max_distance.is_below(price.distance(@median))
+}
+
+pub spec fn is_same_fence(a: Fence, b: Fence) -> Bool {
+  has_same_value(a.median, b.median) and has_same_value(a.max_distance, b.max_distance)
+}
+
+// The same prices in another order, or in other terms, have the same fence.
+pub proof fn fences_match<K: Exact>(
+  a: [Fraction],
+  a_keys: [K],
+  b: [Fraction],
+  b_keys: [K],
+  of_a: Fence,
+  of_b: Fence,
+) {
+  require values_match(a, a_keys, b, b_keys), is_fence_of(of_a, a), is_fence_of(of_b, b)
+  claim is_same_fence(of_a, of_b)
+
+  quartiles.medians_match(a, a_keys, b, b_keys, of_a.median, of_b.median)
+  prove every a_distances: List<Fraction> {
+    every b_distances: List<Fraction> {
+      if are_distances(a_distances, a, of_a.median) and are_distances(b_distances, b, of_b.median) {
+        values_match(a_distances, a_keys, b_distances, b_keys)
+      }
+    }
+  } by {
+    distances_match(a, a_keys, a_distances, of_a.median, b, b_keys, b_distances, of_b.median)
+  }
+
+  prove every a_distances: List<Fraction> {
+    every b_distances: List<Fraction> {
+      if has_width_from(of_a, a_distances)
+          and has_width_from(of_b, b_distances)
+          and values_match(a_distances, a_keys, b_distances, b_keys) {
+        has_same_value(of_a.max_distance, of_b.max_distance)
+      }
+    }
+  } by {
+    widths_match(a_distances, a_keys, b_distances, b_keys, of_a, of_b)
+  }
+}
+
+pub proof fn verdicts_match(a: Fence, a_price: Fraction, b: Fence, b_price: Fraction) {
+  require is_same_fence(a, b), has_same_value(a_price, b_price)
+  claim is_outside(a, a_price) == is_outside(b, b_price)
+
+  fraction.equal_values_are_as_far_apart(a_price, b_price, a.median, b.median)
+  fraction.equal_ratios_compare_alike(
+    a.max_distance,
+    b.max_distance,
+    max(difference(a_price, a.median), difference(a.median, a_price)),
+    a_price.bottom() * a.median.bottom(),
+    max(difference(b_price, b.median), difference(b.median, b_price)),
+    b_price.bottom() * b.median.bottom(),
+  )
 }
