@@ -1,7 +1,7 @@
 // Brings one sale's price to the valuation date and to the house's condition.
 import time { Date, YearMonth }
 import unicode
-import ./fraction { Fraction, Positive, is_ratio }
+import ./fraction { Fraction, Positive, has_same_value, is_ratio }
 
 pub data Sale { id: Text, date: Date, price: Positive, condition: Condition }
 
@@ -108,4 +108,35 @@ pub fn adjust(sale: Sale, house: House, market: Market) -> Comparable {
     condition_ratio,
     price: sale.price.times(index_ratio).times(condition_ratio),
   }
+}
+
+// A sale has only one adjusted price.
+pub proof fn price_is_unique(a: Fraction, b: Fraction, sale: Sale, house: House, market: Market) {
+  require is_adjusted(a, sale, house, market), is_adjusted(b, sale, house, market)
+  claim has_same_value(a, b)
+
+  if market.index.get(house.valuation_date.year_month()) is some(level_now)
+      and market.index.get(sale.date.year_month()) is some(level_then)
+      and market.factors.get(house.condition) is some(house_factor)
+      and market.factors.get(sale.condition) is some(sale_factor) {
+    top = sale.price.top() * level_now.top() * level_then.bottom() * house_factor.top()
+      * sale_factor.bottom()
+    bottom = sale.price.bottom() * level_now.bottom() * level_then.top() * house_factor.bottom()
+      * sale_factor.top()
+    prove level_then.top() > 0 and sale_factor.top() > 0
+    prove bottom > 0
+    fraction.compare_by_value(a, top, bottom, b, top, bottom)
+  }
+}
+
+// Markets that differ only in the order of their rows give the same levels and factors.
+pub proof fn lookups_match(sale: Sale, house: House, a: Market, b: Market) {
+  require a == b
+  claim identical(
+    a.index.get(house.valuation_date.year_month()),
+    b.index.get(house.valuation_date.year_month()),
+  )
+  claim identical(a.index.get(sale.date.year_month()), b.index.get(sale.date.year_month()))
+  claim identical(a.factors.get(house.condition), b.factors.get(house.condition))
+  claim identical(a.factors.get(sale.condition), b.factors.get(sale.condition))
 }

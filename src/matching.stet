@@ -35,3 +35,40 @@ pub proof fn sums_match<K: Exact>(a: [Int], a_keys: [K], b: [Int], b_keys: [K]) 
     sums_match(a[..last], a_keys[..last], b.without(twin), b_keys.without(twin))
   }
 }
+
+// Tests that agree wherever the keys are alike leave the same keys.
+pub proof fn filters_match<T: Exact, K: Exact>(
+  a: [T],
+  b: [T],
+  key: fn(T) -> K,
+  a_test: fn(T) -> Bool,
+  b_test: fn(T) -> Bool,
+) {
+  require is_permutation(a.map(key), b.map(key))
+  require every one in a {
+    every other in b {
+      if identical(key(one), key(other)) { a_test(one) == b_test(other) }
+    }
+  }
+
+  claim is_permutation(a.filter(a_test).map(key), b.filter(b_test).map(key))
+
+  (left_a, left_b) = (a.filter(a_test).map(key), b.filter(b_test).map(key))
+  prove every wanted in left_a + left_b { left_a.count_of(wanted) == left_b.count_of(wanted) } by {
+    in_a = a.map(item => Int(a_test(item) and identical(key(item), wanted)))
+    in_b = b.map(item => Int(b_test(item) and identical(key(item), wanted)))
+    sums_match(in_a, a.map(key), in_b, b.map(key))
+    count_is_sum(a, key, a_test, wanted)
+    count_is_sum(b, key, b_test, wanted)
+  }
+}
+
+proof fn count_is_sum<T: Exact, K: Exact>(
+  items: [T],
+  key: fn(T) -> K,
+  test: fn(T) -> Bool,
+  wanted: K,
+) {
+  claim items.filter(test).map(key).count_of(wanted)
+    == items.map(item => Int(test(item) and identical(key(item), wanted))).sum()
+}

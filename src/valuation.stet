@@ -1,10 +1,13 @@
 // Values a house: adjusts the sales, removes outliers, and weighs the rest if there are enough.
+part proofs/valuation
+
 import time
 import ./adjustment {
   Comparable, House, Market, Obstacle, Sale, can_adjust, is_adjusted, is_covered, is_usable,
 }
-import ./fraction { Fraction }
-import ./outliers { Fence, is_fence_of, is_outside }
+import ./fraction { Fraction, has_same_value }
+import ./matching { values_match }
+import ./outliers { Fence, is_fence_of, is_outside, is_same_fence }
 import ./quartiles { Point, Quartiles, are_quartiles }
 import ./recency { Age, HalfWeightAge }
 
@@ -23,14 +26,19 @@ pub data Appraisal { kept: List<Comparable>, excluded: List<Exclusion>, estimate
 spec fn has_true_reason(exclusion: Exclusion, house: House, market: Market) -> Bool {
   match exclusion.reason {
     :cannot_adjust(obstacle) => adjustment.is_first_fault(obstacle, exclusion.sale, house, market)
-    :outlier(price, fence) =>
-      is_adjusted(price, exclusion.sale, house, market) and is_outside(fence, price)
+    :outlier(price, fence) => can_adjust(exclusion.sale, house, market)
+      and is_adjusted(price, exclusion.sale, house, market)
+      and is_outside(fence, price)
   }
 }
 
+spec fn sales_of(comparables: [Comparable]) -> [Sale] { comparables.map(each => each.sale) }
+
+spec fn prices_of(comparables: [Comparable]) -> [Fraction] { comparables.map(each => each.price) }
+
 // Whether `adjusted` has all the sales that can be adjusted, and no others.
 spec fn are_adjusted(adjusted: [Comparable], sales: [Sale], house: House, market: Market) -> Bool {
-  identical(adjusted.map(each => each.sale), sales.filter(sale => can_adjust(sale, house, market)))
+  identical(sales_of(adjusted), sales.filter(sale => can_adjust(sale, house, market)))
     and every each in adjusted { is_usable(each, house, market) }
 }
 
@@ -54,8 +62,7 @@ spec fn is_screened(adjusted: [Comparable], kept: [Comparable], excluded: [Exclu
   }
 
   any fence: Fence {
-    is_fence_of(fence, adjusted.map(each => each.price))
-      and is_split_by(fence, adjusted, kept, excluded)
+    is_fence_of(fence, prices_of(adjusted)) and is_split_by(fence, adjusted, kept, excluded)
   }
 }
 
@@ -217,4 +224,64 @@ pub fn age(sale: Sale, house: House) -> Age {
   claim result == days_old(sale, house)
 
   time.days_between(sale.date, house.valuation_date)
+}
+
+// Whether these are the same sales, in any order, at the same adjusted prices.
+spec fn are_same_comparables(a: [Comparable], b: [Comparable]) -> Bool {
+  values_match(prices_of(a), sales_of(a), prices_of(b), sales_of(b))
+}
+
+spec fn is_same_reason(a: Reason, b: Reason) -> Bool {
+  match a {
+    :cannot_adjust(_) => identical(a, b)
+    :outlier(price, fence) => b is :outlier(other_price, other_fence)
+      and has_same_value(price, other_price)
+      and is_same_fence(fence, other_fence)
+  }
+}
+
+spec fn are_same_exclusions(a: [Exclusion], b: [Exclusion]) -> Bool {
+  is_permutation(a.map(each => each.sale), b.map(each => each.sale)) and every one in a {
+    every other in b {
+      if identical(one.sale, other.sale) { is_same_reason(one.reason, other.reason) }
+    }
+  }
+}
+
+spec fn is_same_value(a: Estimate?, b: Estimate?) -> Bool {
+  one = a else return b is none
+  other = b else return false
+  has_same_value(one.quartiles.lower, other.quartiles.lower)
+    and has_same_value(one.quartiles.median, other.quartiles.median)
+    and has_same_value(one.quartiles.upper, other.quartiles.upper)
+}
+
+spec fn is_same_answer(a: Appraisal, b: Appraisal) -> Bool {
+  are_same_comparables(a.kept, b.kept)
+    and are_same_exclusions(a.excluded, b.excluded)
+    and is_same_value(a.estimate, b.estimate)
+}
+
+// The order of the rows never changes the answer. Markets are `==` whatever the order of their
+// rows.
+pub proof fn order_is_ignored(
+  sales: [Sale],
+  market: Market,
+  reordered_sales: [Sale],
+  reordered_market: Market,
+  house: House,
+  policy: Policy,
+) {
+  require is_permutation(sales, reordered_sales), market == reordered_market
+  claim is_covered(house, market) == is_covered(house, reordered_market)
+  claim if appraise(sales, house, market, policy) returns a
+      and appraise(reordered_sales, house, reordered_market, policy) returns b {
+    is_same_answer(a, b)
+  }
+
+  if appraise(sales, house, market, policy) returns a
+      and appraise(reordered_sales, house, reordered_market, policy) returns b {
+    market_order_is_ignored(b, reordered_sales, house, reordered_market, market, policy)
+    answers_match(a, sales, b, reordered_sales, house, market, policy)
+  }
 }
