@@ -46,6 +46,9 @@ pub fn Fence.around(prices: [Fraction]) -> Fence {
   require prices.size > 0
   claim is_fence_of(result, prices)
 
+  // However the prices lie, the test never throws most of them away.
+  claim 2 * prices.count(price => not is_outside(result, price)) >= prices.size
+
   median = quartiles.median(prices)
   distances = prices.map(price => price.distance(median))
   spread = quartiles.median(distances)
@@ -58,6 +61,7 @@ pub fn Fence.around(prices: [Fraction]) -> Fence {
 
   prove are_distances(distances, prices, fence.median)
   prove has_width_for(fence, spread)
+  proof half_are_inside(fence, prices, distances, spread)
   fence
 }
 

@@ -226,6 +226,31 @@ pub proof fn quartiles_match<K: Exact>(
   quartile_is_no_higher(b, a, quarters, of_b, of_a)
 }
 
+pub proof fn half_are_at_most_median(prices: [Fraction], middle: Fraction) {
+  require is_median(prices, middle)
+  claim 2 * prices.count(price => difference(price, middle) <= 0) >= prices.size
+
+  points = equally_weighted(prices)
+  prove total_weight(points) == prices.size
+  prove weight_up_to(points, middle) == prices.count(price => difference(price, middle) <= 0)
+  prove every low in points {
+    every high in points {
+      if reaches(points, 2, low.price)
+          and passes(points, 2, high.price)
+          and is_midpoint(middle, low.price, high.price) {
+        2 * weight_up_to(points, middle) >= total_weight(points)
+      }
+    }
+  } by {
+    fraction.midpoint_is_between(middle, low.price, high.price)
+    if difference(low.price, middle) <= 0 {
+      weight_rises(points, low.price, middle)
+    } else {
+      weight_rises(points, high.price, middle)
+    }
+  }
+}
+
 pub proof fn medians_match<K: Exact>(
   a: [Fraction],
   a_keys: [K],

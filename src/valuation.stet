@@ -140,6 +140,11 @@ pub fn appraise(sales: [Sale], house: House, market: Market, policy: Policy) -> 
     }
   }
 
+  // At least half of the sales that can be adjusted are kept.
+  claim if succeeds {
+    2 * result.kept.size >= sales.count(sale => can_adjust(sale, house, market))
+  }
+
   claim if succeeds and result.estimate is some(found) {
     is_estimate_of(found, result.kept, house, policy)
   }
@@ -182,6 +187,7 @@ spec fn is_outlier_among(exclusion: Exclusion, adjusted: [Comparable]) -> Bool {
 fn without_outliers(adjusted: [Comparable], edit excluded: List<Exclusion>) -> List<Comparable> {
   proved require every each in excluded { each.reason is :cannot_adjust(_) }
   claim is_screened(adjusted, result, excluded)
+  claim 2 * result.size >= adjusted.size
   claim every each in result { is_among(each, adjusted) }
   claim every each in excluded {
     is_among(each, old excluded) or is_outlier_among(each, adjusted)

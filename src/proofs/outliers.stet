@@ -117,3 +117,44 @@ proof fn width_is_no_greater(a: Fence, a_spread: Fraction, b: Fence, b_spread: F
     )
   }
 }
+
+proof fn half_are_inside(
+  fence: Fence,
+  prices: [Fraction],
+  distances: [Fraction],
+  spread: Fraction,
+) {
+  require are_distances(distances, prices, fence.median),
+    is_median(distances, spread),
+    has_width_for(fence, spread)
+  claim 2 * prices.count(price => not is_outside(fence, price)) >= prices.size
+
+  quartiles.half_are_at_most_median(distances, spread)
+  prove every i in 0..prices.size {
+    if difference(distances[i], spread) <= 0 { not is_outside(fence, prices[i]) }
+  } by {
+    near_price_is_inside(fence, prices[i], distances[i], spread)
+  }
+
+  prove distances.count(distance => difference(distance, spread) <= 0)
+    <= prices.count(price => not is_outside(fence, price))
+}
+
+proof fn near_price_is_inside(fence: Fence, price: Fraction, distance: Fraction, spread: Fraction) {
+  require is_distance(distance, price, fence.median),
+    has_width_for(fence, spread),
+    difference(distance, spread) <= 0
+  claim not is_outside(fence, price)
+
+  Fence { median, max_distance } = fence
+  prove difference(spread, max_distance) <= 0
+  fraction.order_is_transitive(distance, spread, max_distance)
+  fraction.compare_by_value(
+    max_distance,
+    max_distance.top(),
+    max_distance.bottom(),
+    distance,
+    max(difference(price, median), difference(median, price)),
+    price.bottom() * median.bottom(),
+  )
+}

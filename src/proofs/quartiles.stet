@@ -60,6 +60,17 @@ proof fn weight_accumulates(points: [Point], low: Fraction, high: Fraction) {
   }
 }
 
+proof fn weight_rises(points: [Point], low: Fraction, high: Fraction) {
+  require difference(low, high) <= 0
+  claim weight_up_to(points, low) <= weight_up_to(points, high)
+
+  prove every point in points {
+    if difference(point.price, low) <= 0 { difference(point.price, high) <= 0 }
+  } by {
+    fraction.order_is_transitive(point.price, low, high)
+  }
+}
+
 proof fn boundaries_rise(points: [Point], fewer: Int, more: Int, a: Fraction, b: Fraction) {
   require fewer <= more
   claim if reaches(points, fewer, a) and reaches(points, more, b) { difference(a, b) <= 0 }
