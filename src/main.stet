@@ -43,6 +43,25 @@ fn load<T: Owned>(path: Path, name: Str, parse: fn(Str) -> T fails Mistake) -> T
 }
 
 fn run(options: Options) -> Outcome {
+  // The appraisal is made with the user's own numbers, and it's the one that's reported.
+  claim before valuation.appraise(_, house, _, policy) {
+    house.valuation_date == options.date
+      and policy.minimum == options.minimum
+      and policy.half_weight_age == options.half_weight_age
+  }
+
+  claim before report.render(shown, _, _) {
+    last valuation.appraise returned made and identical(shown, made)
+  }
+
+  claim if succeeds {
+    last valuation.appraise returned made
+      and result == if made.kept.size >= options.minimum { :valued } else { :declined }
+  }
+
+  // Nothing that went wrong can pass for a value or a refusal.
+  claim if fails Failure(failure) { failure.outcome is :bad_input | :output_lost }
+
   sales = load(options.sales.path(), options.sales.text(), inputs.sales)
   market = Market {
     index: load(options.index.path(), options.index.text(), inputs.index),
