@@ -115,6 +115,12 @@ fn listed_sales(output: Str, heading: Str) -> List<Int> {
   section(output, heading).filter_map(line => line.cut(' ').0.trim_prefix("s").to_int()).sorted()
 }
 
+// Returns a table's rows without its header, and with one space between cells.
+fn table_rows(output: Str, heading: Str) -> List<Text> {
+  lines = section(output, heading).map(line => line.words().list().join(" "))
+  lines.filter(line => not line.starts_with(heading))
+}
+
 type SmallMinimum = Int where 1 <= it <= 4
 
 test "the command agrees with a model, in any order of rows" (
@@ -135,6 +141,9 @@ test "the command agrees with a model, in any order of rows" (
     shown: List<Text> =
       section(ran.stdout, "Lower quartile").map(line => "{line.words().last() else ""}")
     expect shown == if has_value { expected.quartiles } else { [] }
+    expect ran.stdout.contains("kept: {expected.kept.size} of {rows.size} (minimum {minimum})\n")
+    expect table_rows(ran.stdout, "Kept") == model.kept_lines(rows, expected, has_value)
+    expect table_rows(ran.stdout, "Excluded") == model.excluded_lines(rows, expected)
     expect run_shuffled(rows, minimum, edit rng) == ran
   })
 }

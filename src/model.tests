@@ -2,14 +2,14 @@
 // values, so that equal prices and exact boundaries are common.
 
 // The valuation date is 2026-06-02, and the half-weight age is a day. A weight is 60 / (1 + age).
-pub table Sold  | date: Str    | level: Int? | weight: Int {
-  today         | "2026-06-02" | 120         | 60
-  one_day_ago   | "2026-06-01" | 120         | 30
-  two_days_ago  | "2026-05-31" | 126         | 20
-  five_days_ago | "2026-05-28" | 126         | 10
-  in_april      | "2026-04-04" | 110         | 1
-  in_march      | "2026-03-31" | none        | 0
-  tomorrow      | "2026-06-03" | none        | 0
+pub table Sold  | date: Str    | days: Int | level: Int? | weight: Int {
+  today         | "2026-06-02" | 0         | 120         | 60
+  one_day_ago   | "2026-06-01" | 1         | 120         | 30
+  two_days_ago  | "2026-05-31" | 2         | 126         | 20
+  five_days_ago | "2026-05-28" | 5         | 126         | 10
+  in_april      | "2026-04-04" | 59        | 110         | 1
+  in_march      | "2026-03-31" | 63        | none        | 0
+  tomorrow      | "2026-06-03" | -1        | none        | 0
 }
 
 // The house is in good condition.
@@ -35,7 +35,12 @@ pub const factor_rows: List<Text> = ["fair,0.9", "good,1.05"]
 // Prices are counted in this many parts, so that every division below comes out even.
 const parts = 110 * 126 * 120 * 90 * 105 * 8
 
-pub data Answer { kept: List<Int>, quartiles: List<Text> }
+pub data Answer {
+  kept: List<Int>,
+  quartiles: List<Text>,
+  prices: Map<Int, Int> = Map(),     // of the sales that were kept, by row
+  outliers: Map<Int, Text> = Map(),  // the reason for each, by row
+}
 
 pub fn answer(rows: [Row]) -> Answer {
   var adjusted = Map<Int, Int>()
@@ -48,17 +53,61 @@ pub fn answer(rows: [Row]) -> Answer {
   if adjusted.is_empty() { return Answer { kept: [], quartiles: [] } }
   median = quantile(adjusted.values(), 2)
   spread = quantile(adjusted.values().map(price => (price - median).abs()), 2)
-  adjusted.retain((_, price) => {
+  var outliers = Map<Int, Text>()
+  for at, price in adjusted {
     distance = (price - median).abs()
-    2 * distance <= 9 * spread or 10 * distance <= median
-  })
+    if 2 * distance <= 9 * spread or 10 * distance <= median { continue }
+    allowed = money(max(9 * spread / 2, median / 10))
+    side = if price > median { "above" } else { "below" }
+    outliers[at] = "outlier: adjusts to {money(price)}, more than {allowed} {side} {money(median)}"
+  }
+
+  adjusted.retain((at, _) => not outliers.has(at))
 
   var copies = List<Int>()
   for at, price in adjusted { copies.grow_by(rows[at].sold.weight, price) }
   Answer {
     kept: adjusted.keys(),
     quartiles: [money(quantile(copies, 1)), money(quantile(copies, 2)), money(quantile(copies, 3))],
+    prices: adjusted,
+    outliers,
   }
+}
+
+// The report's table of kept sales, with one space between cells.
+pub fn kept_lines(rows: [Row], found: Answer, has_value: Bool) -> List<Text> {
+  total = found.kept.sum(at => rows[at].sold.weight)
+  var lines = List<Text>(), running = 0
+  for at in found.kept.sorted_by(at => (found.prices[at], "s{at}")) {
+    Row { sold, kind, price } = rows[at]
+    index_ratio = fixed(120, sold.level else panic("it was adjusted"), 4)
+    condition_ratio = fixed(105, kind.hundredths else panic("it was adjusted"), 4)
+    running += sold.weight
+    shares = " {fixed(100 * sold.weight, total, 2)}% {fixed(100 * running, total, 2)}%"
+    working = "s{at} {sold.date} {sold.days} {price.amount}.00 {index_ratio} {condition_ratio} "
+      + money(found.prices[at])
+    lines.push(if has_value { working + shares } else { working })
+  }
+
+  lines
+}
+
+// The same for the excluded sales.
+pub fn excluded_lines(rows: [Row], found: Answer) -> List<Text> {
+  var lines = List<Text>()
+  for at, row in rows {
+    if found.kept.has(at) { continue }
+    why: Text = match row.sold {
+      :tomorrow => "sold after the valuation date"
+      :in_march => "no index for 2026-03"
+      _ if row.kind is :unlisted => `no factor for the condition "unlisted"`
+      else => found.outliers[at]
+    }
+
+    lines.push("s{at} {row.sold.date} {row.price.amount}.00 {why}")
+  }
+
+  lines.sorted()
 }
 
 fn quantile(values: [Int], quarters: Int) -> Int {
@@ -67,7 +116,10 @@ fn quantile(values: [Int], quarters: Int) -> Int {
   if sorted.size * quarters % 4 == 0 { (sorted[at - 1] + sorted[at]) / 2 } else { sorted[at] }
 }
 
-fn money(price: Int) -> Text {
-  cents = (price * 100 + parts / 2) / parts
-  "{(cents / 100).with_commas()}.{(cents % 100).zero_pad(2)}"
+fn money(price: Int) -> Text { fixed(price, parts, 2) }
+
+fn fixed(top: Int, bottom: Int, places: Int) -> Text {
+  scale = 10.pow(places)
+  units = (2 * top * scale + bottom) / (2 * bottom)
+  "{(units / scale).with_commas()}.{(units % scale).zero_pad(places)}"
 }
