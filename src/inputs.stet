@@ -50,28 +50,50 @@ pub fn factors(text: Str) -> Map<Condition, Positive> {
   found
 }
 
-type Row { reader: read csv.Reader }
+// `positions` has the place of each named column.
+type Row { reader: read csv.Reader, positions: read Map<Text, Int> }
 
+// The header is read here, since `csv.named_reader` refuses a blank row that's narrower or wider.
 fn each_row(text: Str, columns: [Str], handle: fn(Row) fails Mistake) {
-  {
-    var reader = csv.named_reader(text, ',')
-    reader.rename_columns(name => name.trim().lower_ascii())
-    if columns.first_where(column => not reader.names.any(name => name == column))
-        is some(missing) {
-      fail Mistake { line: reader.line, message: "the header has no column named {missing}" }
-    }
+  var reader = csv.reader(text, ',')
+  header: List<Text> = if next_filled_row(edit reader) { reader.row } else { [] }
+  positions = column_positions(header, reader.line)
+  if columns.first_where(column => not positions.has(column)) is some(missing) {
+    fail Mistake { line: reader.line, message: "the header has no column named {missing}" }
+  }
 
-    while reader.next() {
-      // Spreadsheets often leave rows of empty cells.
-      if not reader.row.all(cell => cell.is_blank()) { handle(Row { reader }) }
-    }
-  } catch csv.ParseError(e) {
-    fail Mistake { line: e.line, message: "{e.kind.message()}" }
+  while next_filled_row(edit reader) {
+    if reader.row.size != header.size { fail malformed(reader.line, :wrong_cell_count) }
+    handle(Row { reader, positions })
   }
 }
 
+// Spreadsheets often leave rows of empty cells.
+fn next_filled_row(edit reader: csv.Reader) -> Bool {
+  loop {
+    has_row = reader.next() catch e { fail malformed(e.line, e.kind) }
+    if not has_row { return false }
+    if not reader.row.all(cell => cell.is_blank()) { return true }
+  }
+}
+
+fn column_positions(header: [Text], line: Int) -> Map<Text, Int> {
+  var positions = Map<Text, Int>()
+  for at, cell in header {
+    name = unicode.name_key(cell)
+    if positions.has(name) { fail malformed(line, :duplicate_column) }
+    if not name.is_empty() { positions[name] = at }
+  }
+
+  positions
+}
+
+fn malformed(line: Int, kind: csv.ErrorKind) -> Mistake {
+  Mistake { line, message: "{kind.message()}" }
+}
+
 fn Row.cell(self, column: Str) -> Text {
-  unicode.trim(@reader.get(column) else panic("the header was checked"))
+  unicode.trim(@reader.row[@positions.get(column) else panic("the header was checked")])
 }
 
 fn Row.text(self, column: Str) -> Text {

@@ -59,3 +59,24 @@ test "a damaged file is read or refused, and never crashes" (position: u16, new_
   if new_byte is some(byte) { bytes[at] = byte } else { bytes.truncate(at) }
   _ = sales_mistake(bytes.utf8_lossy())
 }
+
+test "a blank row is skipped wherever it is, however many cells it has" {
+  blank = each("", "   ", "\t", ",", ",,,", ",,,,,,", "\u{a0},\"\"")
+  rows = "a,2026-01-01,1,good\n{blank}\nb,2026-01-01,2,good\n{blank}"
+  expect sales("{blank}\n{header}{rows}").map(sale => sale.id) == ["a", "b"]
+  expect sales_mistake("{blank}\n{header}{blank}\na,2026-01-01,1\n")
+    == "4: a row has a different number of cells than the header"
+}
+
+test "any kind of space may surround a column's name" {
+  expect sales("\u{a0}id,date ,Price\u{a0},condition\na,2026-01-01,1,good\n").size == 1
+}
+
+test "no two columns may have one name, but several may have none" {
+  expect sales_mistake("id,date,price,condition, PRICE\n") == "1: two columns have the same name"
+  expect sales("id,,date,price,condition,\na,x,2026-01-01,1,good,y\n").size == 1
+}
+
+test "broken quoting is reported with its line" {
+  expect sales("{header}a,2026-01-01,1,good\n\"b,2026-01-01,1,good\n") fails Mistake { line: 3, .. }
+}
