@@ -100,9 +100,7 @@ pub fn Fraction.to_fixed(self, places: Size) -> Text {
   parts = units.magnitude.div_rem(scale) else panic("a power of ten isn't zero")
   whole = parts.quotient.decimal().with_commas()
   after_point = parts.remainder.decimal().pad_start(places, '0')
-  prove whole == decimal_with_commas(parts.quotient.value())
   proof digits_are_single_bytes(decimal(parts.remainder.value()))
-  prove after_point == zero_padded(parts.remainder.value(), places)
   "{whole}.{after_point}"
 }
 
@@ -190,12 +188,9 @@ pub proof fn rounding_keeps_order(a: Fraction, b: Fraction, scale: Int) {
   claim nearest_units(a, scale) <= nearest_units(b, scale)
 
   (low, high) = (2 * nearest_units(a, scale) - 1, 2 * nearest_units(b, scale) + 1)
-  prove low * a.bottom() <= 2 * scale * a.top()
-  prove 2 * scale * b.top() < high * b.bottom()
   prove low * a.bottom() * b.bottom() <= 2 * scale * a.top() * b.bottom()
   prove 2 * scale * b.top() * a.bottom() < high * b.bottom() * a.bottom()
   prove 2 * scale * difference(a, b) <= 0
-  prove low < high
 }
 
 pub proof fn order_is_transitive(a: Fraction, b: Fraction, c: Fraction) {
@@ -241,11 +236,8 @@ pub proof fn compare_by_value(
   claim (difference(a, b) < 0) == (a_top * b_bottom < b_top * a_bottom)
   claim has_same_value(a, b) == (a_top * b_bottom == b_top * a_bottom)
 
-  big.multiply_both_sides(b.bottom() * b_bottom, a.top() * a_bottom, a.bottom() * a_top)
-  big.multiply_both_sides(a.bottom() * a_bottom, b.top() * b_bottom, b.bottom() * b_top)
   prove difference(a, b) * (a_bottom * b_bottom)
     == (a_top * b_bottom - b_top * a_bottom) * (a.bottom() * b.bottom())
-  prove a_bottom * b_bottom > 0 and a.bottom() * b.bottom() > 0
 }
 
 pub proof fn equal_ratios_compare_alike(
@@ -270,10 +262,6 @@ pub proof fn equal_ratios_compare_alike(
     a.top() * like_a.bottom(),
     like_a.top() * a.bottom(),
   )
-  big.multiply_both_sides(a.bottom() * like_a.bottom(), top * like_bottom, like_top * bottom)
-  prove (a.top() * bottom - top * a.bottom()) * (like_a.bottom() * like_bottom)
-    == (like_a.top() * like_bottom - like_top * like_a.bottom()) * (a.bottom() * bottom)
-  prove like_a.bottom() * like_bottom > 0 and a.bottom() * bottom > 0
 }
 
 // Equal values are equally far apart. Both sides are distances, times all four denominators.
@@ -287,19 +275,8 @@ pub proof fn equal_values_are_as_far_apart(
   claim max(difference(a, b), difference(b, a)) * (like_a.bottom() * like_b.bottom())
     == max(difference(like_a, like_b), difference(like_b, like_a)) * (a.bottom() * b.bottom())
 
-  big.multiply_both_sides(
-    b.bottom() * like_b.bottom(),
-    a.top() * like_a.bottom(),
-    like_a.top() * a.bottom(),
-  )
-  big.multiply_both_sides(
-    a.bottom() * like_a.bottom(),
-    b.top() * like_b.bottom(),
-    like_b.top() * b.bottom(),
-  )
   prove difference(a, b) * (like_a.bottom() * like_b.bottom())
     == difference(like_a, like_b) * (a.bottom() * b.bottom())
-  equal_values_compare_alike(a, like_a, b, like_b)
 }
 
 pub proof fn midpoints_keep_order(

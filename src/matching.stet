@@ -27,11 +27,8 @@ pub proof fn sums_match<K: Exact>(a: [Int], a_keys: [K], b: [Int], b_keys: [K]) 
   decreases a.size
   claim a.sum() == b.sum()
 
-  permutation_size(a_keys, b_keys)
-  permutation_has_same_items(a_keys, b_keys)
   last = a.size - 1
   if last >= 0 and b_keys.find_where(key => identical(key, a_keys[last])) is some(twin) {
-    prove is_permutation(a_keys[..last], b_keys.without(twin))
     sums_match(a[..last], a_keys[..last], b.without(twin), b_keys.without(twin))
   }
 }

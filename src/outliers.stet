@@ -59,8 +59,6 @@ pub fn Fence.around(prices: [Fraction]) -> Fence {
     max_distance: if by_spread.is_below(by_share) { by_share } else { by_spread },
   }
 
-  prove are_distances(distances, prices, fence.median)
-  prove has_width_for(fence, spread)
   proof half_are_inside(fence, prices, distances, spread)
   fence
 }

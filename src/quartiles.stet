@@ -85,7 +85,6 @@ pub fn median(prices: [Fraction]) -> Fraction {
   sorted = sorted_by_price(points)
   middle = quartile(sorted, 2)
   proof quartile_survives_reordering(sorted, points, 2, middle)
-  prove identical(points, equally_weighted(prices))
   middle
 }
 
@@ -222,6 +221,7 @@ pub proof fn quartiles_match<K: Exact>(
     boundaries_match(a, a_keys, a_scale, b, b_keys, b_scale, quarters, price)
   }
 
+  // Neither is above the other.
   quartile_is_no_higher(a, b, quarters, of_a, of_b)
   quartile_is_no_higher(b, a, quarters, of_b, of_a)
 }

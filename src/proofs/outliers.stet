@@ -69,6 +69,8 @@ proof fn widths_match<K: Exact>(
     }
   } by {
     quartiles.medians_match(a, a_keys, b, b_keys, a_spread, b_spread)
+
+    // Neither is wider than the other.
     width_is_no_greater(of_a, a_spread, of_b, b_spread)
     width_is_no_greater(of_b, b_spread, of_a, a_spread)
   }
@@ -97,6 +99,8 @@ proof fn width_is_no_greater(a: Fence, a_spread: Fraction, b: Fence, b_spread: F
     b.median.top(),
     10 * b.median.bottom(),
   )
+
+  // The first width is set by the spread, or else by the median.
   if fraction.has_value(own, 9 * a_spread.top(), 2 * a_spread.bottom()) {
     fraction.compare_by_value(
       other,
@@ -147,6 +151,8 @@ proof fn near_price_is_inside(fence: Fence, price: Fraction, distance: Fraction,
   claim not is_outside(fence, price)
 
   Fence { median, max_distance } = fence
+
+  // The price is within the spread, and the spread is within the fence.
   prove difference(spread, max_distance) <= 0
   fraction.order_is_transitive(distance, spread, max_distance)
   fraction.compare_by_value(

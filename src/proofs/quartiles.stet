@@ -21,6 +21,8 @@ proof fn weight_around(sorted: [Point], at: Int) {
   claim total_weight(sorted[..at + 1]) <= weight_up_to(sorted, sorted[at].price)
 
   price = sorted[at].price
+
+  // Nothing from here on is cheaper, and nothing up to here is dearer.
   prove weight_below(sorted[at..], price) == 0
   prove weight_up_to(sorted[..at + 1], price) == total_weight(sorted[..at + 1])
   prove weight_up_to(sorted[at + 1..], price) >= 0
@@ -178,8 +180,6 @@ proof fn scaled_sums_match<K: Exact>(
     b.map(point => a_scale * part(point)),
     b_keys,
   )
-  sum_scaled(a, b_scale, part, point => b_scale * part(point))
-  sum_scaled(b, a_scale, part, point => a_scale * part(point))
 }
 
 proof fn boundaries_match<K: Exact>(

@@ -80,10 +80,7 @@ proof fn answers_match(
     screenings_match(a, a_adjusted, b, b_adjusted)
   }
 
-  prove are_screened_alike(a, b)
-
   exclusions_match(a, a_sales, b, b_sales, house, market, policy)
-  permutation_size(sales_of(a.kept), sales_of(b.kept))
   if a.estimate is some(of_a) and b.estimate is some(of_b) {
     estimates_match(of_a, a.kept, of_b, b.kept, house, policy)
   }
@@ -101,7 +98,6 @@ proof fn adjustments_match(
   require are_adjusted(a, a_sales, house, market), are_adjusted(b, b_sales, house, market)
   claim are_same_comparables(a, b)
 
-  permutation_filter(a_sales, b_sales, sale => can_adjust(sale, house, market))
   prove every i in 0..a.size {
     every j in 0..b.size {
       if identical(a[i].sale, b[j].sale) { has_same_value(a[i].price, b[j].price) }
@@ -132,7 +128,6 @@ proof fn screenings_match(
   claim are_screened_alike(a, b)
 
   (a_sales, b_sales) = (sales_of(a_adjusted), sales_of(b_adjusted))
-  permutation_size(a_sales, b_sales)
   prove every of_a: Fence {
     every of_b: Fence {
       if is_fence_of(of_a, prices_of(a_adjusted))
@@ -180,11 +175,6 @@ proof fn kept_sales_match(a: [Comparable], of_a: Fence, b: [Comparable], of_b: F
     each => not is_outside(of_a, each.price),
     each => not is_outside(of_b, each.price),
   )
-  prove every one in a.filter(each => not is_outside(of_a, each.price)) {
-    every other in b.filter(each => not is_outside(of_b, each.price)) {
-      if identical(one.sale, other.sale) { has_same_value(one.price, other.price) }
-    }
-  }
 }
 
 proof fn exclusions_match(
@@ -203,7 +193,6 @@ proof fn exclusions_match(
 
   (of_a, of_b) = (a.excluded.map(each => each.sale), b.excluded.map(each => each.sale))
   prove every sale in of_a + of_b { of_a.count_of(sale) == of_b.count_of(sale) } by {
-    permutation_count_of(a_sales, b_sales, sale)
     permutation_count_of(sales_of(a.kept), sales_of(b.kept), sale)
     prove times_listed(sale, a.kept, a.excluded)
       == sales_of(a.kept).count_of(sale) + of_a.count_of(sale)
