@@ -77,20 +77,36 @@ so a running share that's shown as 50.00% may be just off the boundary.
 
 ## What's proved and what's tested
 
-Proved, for every calculation that finishes:
-- There's a value exactly when at least the minimum number of sales were kept.
-- Every sale is either kept or excluded, once. No kept sale is after the valuation date. A sale that's
-  excluded for its date, month or condition has that fault, and an outlier is beyond the fence that's
-  given as its reason.
-- Each adjusted price is exactly what step 1 says.
-- A newer kept sale always weighs more than an older one. For given ages, the weights are in exactly
-  the ratios of step 4.
-- The quartiles are those of step 5 for the kept prices and their weights, midpoints included, and
-  reordering those can't change them. They're in order, and within the kept prices. These proofs rest
-  on the sort's result, which is checked on every run.
+Proved, for every calculation that finishes, from the rows as they were read:
+- There's a value exactly when at least the minimum number of sales were kept. The date, minimum and
+  half-weight age that are used are the ones in your options.
+- Every sale is either kept or excluded, once. A sale is excluded for its date, month or condition
+  exactly when it has such a fault, and the first of those is given as its reason.
+- Each adjusted price is exactly what step 1 says. A kept sale's index and condition ratios are the
+  true ones, and before rounding they multiply out to its adjusted price.
+- There's one outlier fence, which stands where step 2 says for all of the adjusted prices. The kept
+  sales are exactly those inside it or on it, and every outlier gives it as its reason. It keeps at
+  least half of the sales that could be adjusted.
+- The weights are in exactly the ratios of step 4, for the sales' ages in calendar days. A newer sale
+  always weighs more than an older one, and two of one day weigh the same.
+- The quartiles are those of step 5 for the kept prices and their weights, midpoints included. They're
+  in order, and within the kept prices.
+- Reordering the sales, the index or the factors can't change which sales are kept, their adjusted
+  prices, why the others are excluded, whether there's a value, or the quartiles.
 
-Only tested: reading the files and options, where the outlier fence stands and that every sale beyond
-it is removed, the exact age in days, and the printed report with its rounding and exit code. So it's
-also only tested that the whole report is the same for any order of rows. The tests compare the
-command with a separate model on shuffled rows, and run it on 100,000 sales, which takes about a
-second.
+Proved of a single number:
+- Text is read as a number exactly when it's a plain decimal, and then with its exact value.
+- A fraction is printed as the nearest number with that many places, with a half going up. Equal
+  values print alike, and rounding never puts two values in the opposite order.
+
+Checked on every run: that the prices came out of the sort in order. The proofs about the fence and
+the quartiles rest on that check. All of the proofs rely on the claims of Stet's own libraries.
+
+Only tested:
+- Reading the options and the CSV files: which cell goes where, dates, matching names without regard
+  to case, and refusing a zero or a repeated row.
+- The report: which number goes in which cell, the percentages, the wording, the order of its lines,
+  and the exit codes. So it's also only tested that its whole text is the same for any order of rows.
+
+The tests compare the quartiles and every cell of the report's tables with a separate model, on
+shuffled rows. They also run the example above, and 100,000 sales, which take about a second.

@@ -45,6 +45,18 @@ test "a value exits with 0, and a refusal with 1" with scenarios {
   })
 }
 
+const readme: [u8] = embed "../README.md"
+const example = embed "../example/"
+
+test "the example prints what README.md shows" with scenarios {
+  with_tool(() => {
+    for (name, bytes) in example { write_file(name, bytes) }
+    ran = run_command("{files} --date 2026-12-15 --condition good --minimum 3")
+    indented = ran.stdout.lines().map(line => if line.is_empty() { "" } else { "    {line}" })
+    expect readme.contains("prints\n\n{indented.join("\n")}\n\n`Weight`")
+  })
+}
+
 test "the user chooses how fast weight fades" with scenarios {
   with_tool(() => {
     expect run_command("{usual} --minimum 1").stdout.contains("49.86%")
