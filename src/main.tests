@@ -159,3 +159,25 @@ test "the command agrees with a model, in any order of rows" (
     expect run_shuffled(rows, minimum, edit rng) == ran
   })
 }
+
+test "a sale that's pasted twice can't make up the minimum" with scenarios {
+  with_tool(() => {
+    for pasted in ["1 Elm St\u{200b}", "\u{200e}1 Elm St", "1\u{a0}Elm St", "1  Elm St"] {
+      write_file(
+        "sales.csv",
+        "id,date,price,condition\n1 Elm St,2026-06-01,300000,good\n{pasted},2026-06-01,300000,good",
+      )
+      refused = run_command("{usual} --minimum 2")
+      expect refused.exit_code == 2 and refused.stdout == ""
+      expect refused.stderr.starts_with("comps: sales.csv, line 3: the id ")
+      expect refused.stderr.ends_with(" is listed twice\n")
+    }
+  })
+}
+
+test "a condition that's pasted with an invisible character still has its factor" with scenarios {
+  with_tool(() => {
+    write_file("sales.csv", "id,date,price,condition\na,2026-06-01,300000,good\u{200e}\n")
+    expect run_command("{usual} --minimum 1").stdout.contains("Sales kept: 1 of 1")
+  })
+}
