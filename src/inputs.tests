@@ -1,3 +1,6 @@
+import random
+import ./spelling { blank, respelled }
+
 const header = "id,date,price,condition\n"
 
 fn mistake_in(parse: fn() fails Mistake) -> Text {
@@ -61,10 +64,10 @@ test "a damaged file is read or refused, and never crashes" (position: u16, new_
 }
 
 test "a blank row is skipped wherever it is, however many cells it has" {
-  blank = each("", "   ", "\t", ",", ",,,", ",,,,,,", "\u{a0},\"\"")
-  rows = "a,2026-01-01,1,good\n{blank}\nb,2026-01-01,2,good\n{blank}"
-  expect sales("{blank}\n{header}{rows}").map(sale => sale.id) == ["a", "b"]
-  expect sales_mistake("{blank}\n{header}{blank}\na,2026-01-01,1\n")
+  gap = each("", "   ", "\t", ",", ",,,", ",,,,,,", "\u{a0},\"\"")
+  rows = "a,2026-01-01,1,good\n{gap}\nb,2026-01-01,2,good\n{gap}"
+  expect sales("{gap}\n{header}{rows}").map(sale => sale.id) == ["a", "b"]
+  expect sales_mistake("{gap}\n{header}{gap}\na,2026-01-01,1\n")
     == "4: a row has a different number of cells than the header"
 }
 
@@ -79,4 +82,36 @@ test "no two columns may have one name, but several may have none" {
 
 test "broken quoting is reported with its line" {
   expect sales("{header}a,2026-01-01,1,good\n\"b,2026-01-01,1,good\n") fails Mistake { line: 3, .. }
+}
+
+// Each of these reads differently from all the others, if only just.
+const near_names = ["12 Peña St", "12 Pena St", "1 2 Peña St", "12 Peña St.", "12-Peña St"]
+
+test "two names are a repeat exactly when they read the same" (seed: u64) {
+  var rng = random.new(seed)
+  for one in near_names {
+    for other in near_names {
+      (first, second) = (respelled(one, edit rng), respelled(other, edit rng))
+      as_ids = sales_mistake("{header}\"{first}\",2026-01-01,1,a\n\"{second}\",2026-01-01,1,a")
+      as_conditions = mistake_in(() => {
+        _ = factors("condition,factor\n\"{first}\",1\n\"{second}\",2")
+      })
+
+      as_columns = sales_mistake("\"{first}\",\"{second}\",{header}")
+      if one == other {
+        expect as_ids.ends_with("is listed twice") and as_conditions.ends_with("is listed twice")
+        expect as_columns == "1: two columns have the same name"
+      } else {
+        expect as_ids == "none" and as_conditions == "none" and as_columns == "none"
+      }
+    }
+  }
+}
+
+test "a cell that shows nothing is blank" (seed: u64) {
+  var rng = random.new(seed)
+  cell = "\"{blank(edit rng)}\""
+  expect sales("{header}{cell},{cell}\n").is_empty()
+  expect sales_mistake("{header}{cell},2026-01-01,1,good\n") == "2: the id is blank"
+  expect sales_mistake("{header}a,2026-01-01,1,{cell}\n") == "2: the condition is blank"
 }

@@ -1,7 +1,9 @@
 // These tests run the real main on a simulated machine.
 import random
+import shlex
 import server/scenarios { CommandResult, run_command, start_command, write_file }
 import ./model
+import ./spelling { respelled }
 
 const files = "--sales sales.csv --index index.csv --factors factors.csv"
 const usual = "{files} --date 2026-06-15 --condition Good"
@@ -179,5 +181,38 @@ test "a condition that's pasted with an invisible character still has its factor
   with_tool(() => {
     write_file("sales.csv", "id,date,price,condition\na,2026-06-01,300000,good\u{200e}\n")
     expect run_command("{usual} --minimum 1").stdout.contains("Sales kept: 1 of 1")
+  })
+}
+
+fn run_spelled(spell: fn(Str) -> Text) -> CommandResult {
+  write_file(
+    "sales.csv",
+    """
+      "{spell("id")}","{spell("date")}","{spell("price")}","{spell("condition")}"
+      a,2026-06-01,300000,"{spell("very good")}"
+      b,2026-06-02,280000,"{spell("dégradé")}"
+      c,2026-06-03,290000,"{spell("not listed")}"
+      """,
+  )
+  write_file("index.csv", "\"{spell("month")}\",\"{spell("index")}\"\n2026-06,100")
+  write_file(
+    "factors.csv",
+    """
+      "{spell("condition")}","{spell("factor")}"
+      "{spell("very good")}",1.1
+      "{spell("dégradé")}",0.9
+      """,
+  )
+  condition = shlex.join(["--condition", spell("very good")])
+  run_command("{files} --date 2026-06-15 --minimum 2 {condition}")
+}
+
+test "how a condition or a column's name is spelled never changes the report" (seed: u64)
+    with scenarios {
+  with_tool(() => {
+    var rng = random.new(seed)
+    plain = run_spelled(name => "{name}")
+    expect plain.stdout.contains("Sales kept: 2 of 3")
+    expect run_spelled(name => respelled(name, edit rng)) == plain
   })
 }
