@@ -25,10 +25,13 @@
 9. My numbers are read exactly, and are rounded only to be printed, to the nearest.
 
 ## Other rules
-- Ids, conditions and column names are compared without regard to case or surrounding spaces.
-  Conditions are printed in lower case. Two sales of one house need different ids.
+- Ids, conditions and column names are compared without regard to case, surrounding spaces or
+  invisible characters, and any run of spaces inside one counts as a single space. Conditions are
+  printed as they're compared, so "Sehr  GROß" is "sehr gross". Two sales of one house need
+  different ids.
 - Blank rows are skipped, wherever they are and however many cells they have. A blank cell in a
-  needed column is an error, and so are two columns with one name.
+  needed column is an error, and so are two columns with one name. A cell is blank if it has only
+  spaces and invisible characters.
 - Kept sales are listed by adjusted price and then by id, and excluded ones by id.
 - A sale with several faults is shown with the first of these: its date, its month, its condition.
 - An option that's given twice is an error.

@@ -104,7 +104,8 @@ the quartiles rest on that check. All of the proofs rely on the claims of Stet's
 
 Only tested:
 - Reading the options and the CSV files: which cell goes where, dates, matching names without regard
-  to case, and refusing a zero or a repeated row.
+  to case, spacing or invisible characters, and refusing a zero or a repeated id, month or
+  condition.
 - The report: which number goes in which cell, the percentages, the wording, the order of its lines,
   and the exit codes. So it's also only tested that its whole text is the same for any order of rows.
 

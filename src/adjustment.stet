@@ -1,14 +1,14 @@
 // Brings one sale's price to the valuation date and to the house's condition.
 import time { Date, YearMonth }
-import unicode
 import ./fraction { Fraction, Positive, has_same_value, is_ratio }
+import ./names
 
 pub data Sale { id: Text, date: Date, price: Positive, condition: Condition }
 
-// A condition's name, in a form that ignores case.
+// A condition's name, in a form that ignores case, spacing and invisible characters.
 pub type Condition { pub readonly name: Text }
 
-pub fn Condition.new(name: Str) -> Condition { Condition { name: unicode.name_key(name) } }
+pub fn Condition.new(name: Str) -> Condition { Condition { name: names.key(name) } }
 
 pub data Market { index: Map<YearMonth, Positive>, factors: Map<Condition, Positive> }
 pub data House { valuation_date: Date, condition: Condition }

@@ -5,6 +5,7 @@ import time { Date, YearMonth }
 import unicode
 import ./adjustment { Condition, Sale }
 import ./fraction { Fraction, Positive }
+import ./names
 
 pub data Mistake { line: Int, message: Text }
 
@@ -14,7 +15,7 @@ pub fn sales(text: Str) -> List<Sale> {
     id = row.text("id")
 
     // A sale that's listed twice would count twice toward the minimum.
-    if not ids.add(unicode.name_key(id)) { fail row.repeated("id") }
+    if not ids.add(names.key(id)) { fail row.repeated("id") }
     date = Date.parse(row.text("date")) else fail row.invalid("date", "a date, such as 2026-03-31")
     found.push(Sale {
       id,
@@ -73,14 +74,14 @@ fn next_filled_row(edit reader: csv.Reader) -> Bool {
   loop {
     has_row = reader.next() catch e { fail malformed(e.line, e.kind) }
     if not has_row { return false }
-    if not reader.row.all(cell => cell.is_blank()) { return true }
+    if not reader.row.all(cell => names.is_blank(cell)) { return true }
   }
 }
 
 fn column_positions(header: [Text], line: Int) -> Map<Text, Int> {
   var positions = Map<Text, Int>()
   for at, cell in header {
-    name = unicode.name_key(cell)
+    name = names.key(cell)
     if positions.has(name) { fail malformed(line, :duplicate_column) }
     if not name.is_empty() { positions[name] = at }
   }
@@ -98,7 +99,7 @@ fn Row.cell(self, column: Str) -> Text {
 
 fn Row.text(self, column: Str) -> Text {
   cell = @cell(column)
-  if cell.is_empty() {
+  if names.is_blank(cell) {
     fail Mistake { line: @reader.line, message: "the {column} is blank" }
   }
 
