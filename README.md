@@ -78,8 +78,9 @@ so a running share that's shown as 50.00% may be just off the boundary.
 ## What's proved and what's tested
 
 Proved, for every calculation that finishes, from the rows as they were read:
-- There's a value exactly when at least the minimum number of sales were kept. The date, minimum and
-  half-weight age that are used are the ones in your options.
+- The calculation gets every row that was read, and the date, condition, minimum and half-weight age
+  in your options.
+- There's a value exactly when at least the minimum number of sales were kept.
 - Every sale is either kept or excluded, once. A sale is excluded for its date, month or condition
   exactly when it has such a fault, and the first of those is given as its reason.
 - Each adjusted price is exactly what step 1 says. A kept sale's index and condition ratios are the
@@ -105,7 +106,7 @@ the quartiles rest on that check. All of the proofs rely on the claims of Stet's
 Only tested:
 - Reading the options and the CSV files: which cell goes where, dates, matching names without regard
   to case, spacing or invisible characters, and refusing a zero or a repeated id, month or
-  condition.
+  condition. So it's only tested that each row of a file is read, and that no sale counts twice.
 - The report: which number goes in which cell, the percentages, the wording, the order of its lines,
   and the exit codes. So it's also only tested that its whole text is the same for any order of rows.
 

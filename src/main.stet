@@ -50,6 +50,14 @@ fn run(options: Options) -> Outcome {
       and policy.half_weight_age == options.half_weight_age
   }
 
+  // It's given every row that was read, and the house's condition as the user named it.
+  claim before valuation.appraise(given, house, market, _) {
+    (last inputs.sales returned read_sales and identical(given, read_sales))
+      and (last inputs.index returned index and identical(market.index, index))
+      and (last inputs.factors returned factors and identical(market.factors, factors))
+      and (last Condition.new(options.condition) returned named and house.condition == named)
+  }
+
   claim before report.render(shown, _, _) {
     last valuation.appraise returned made and identical(shown, made)
   }
