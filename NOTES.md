@@ -6,6 +6,21 @@
   excluded and listed with that reason. Nothing is guessed for it.
 - **May a sale after the valuation date be used?** It's excluded and listed, since the market
   couldn't have known of it on that date.
+- **Should a minimum below three be allowed?** Two prices can't show an outlier, so 300,000 and a
+  mistyped 3,000,000 give a median of 1,650,000 with `--minimum 2`, and no warning. The same goes for
+  more sales if half of them are wrong. It could warn, or require three.
+- **Should old sales count toward the minimum?** They do, at any age. If the index lacks a recent
+  month, that month's sales are excluded, and the value may rest on sales from years ago. There could
+  be an option for the greatest age.
+- **Are two rows with the same date, price and condition one sale?** Only the id decides, so
+  "1 Elm St" and "1 Elm Street" both count toward the minimum. It could warn of such rows, but
+  refusing them would also refuse twin units that were sold together.
+- **Should a file that may be damaged be refused, even if it's valid CSV?** It's read as it stands.
+  An index that's cut off at `2026-06,20` scales every price by that 20. A lone `"` as a ditto mark
+  in two rows' notes makes one cell of all that's between them, so the later sale is never seen.
+  Requiring a final line break, and none inside a cell, would catch both, but refuse some good files.
+- **Should two ignored columns be allowed one name?** An export with two `notes` columns is refused,
+  though neither is used.
 
 ## Rules that must always hold
 1. I never get a value from fewer sales than my minimum, and I always get one from that many.
