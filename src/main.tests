@@ -216,3 +216,45 @@ test "how a condition or a column's name is spelled never changes the report" (s
     expect run_spelled(name => respelled(name, edit rng)) == plain
   })
 }
+
+const end_of_june = "{files} --date 2026-06-30 --condition good"
+
+fn ditto_error(file: Str, line: Int) -> CommandResult {
+  bad_input(
+    "{file}, line {line}: a quoted cell runs on to the next line, "
+      + "so a lone quote may have been used as a ditto mark"
+  )
+}
+
+test "ditto marks stop the run, and don't swallow a sale" with scenarios {
+  with_tool(() => {
+    for typed in [
+      """
+        id,notes,date,price,condition
+        A,corner lot,2026-06-01,300000,good
+        B,",2026-06-01,305000,good
+        C,",2026-06-01,310000,good
+        D,pool,2026-06-01,320000,good
+        """,
+      """
+        id,date,price,condition,notes
+        A,2026-06-01,300000,good,corner lot
+        B,2026-06-01,305000,good,"\u{20}
+        C,2026-06-01,310000,good,"
+        D,2026-06-01,320000,good,pool
+        """,
+      """
+        id,date,condition,price
+        A,2026-06-01,good,300000
+        B,2026-06-01,",305000
+        C,2026-06-01,",310000
+        D,2026-06-01,good,320000
+        """,
+    ] {
+      for ending in ["\n", "\r\n"] {
+        write_file("sales.csv", "{typed}\n".replace("\n", ending))
+        expect run_command("{end_of_june} --minimum 3") == ditto_error("sales.csv", 3)
+      }
+    }
+  })
+}
