@@ -115,3 +115,74 @@ test "a cell that shows nothing is blank" (seed: u64) {
   expect sales_mistake("{header}{cell},2026-01-01,1,good\n") == "2: the id is blank"
   expect sales_mistake("{header}a,2026-01-01,1,{cell}\n") == "2: the condition is blank"
 }
+
+// Each file's header and rows, with only the columns that the run uses.
+table File | lines: Str {
+  sales    | "id,date,price,condition\na,2026-01-01,1,good\nb,2026-01-02,2,fair\nc,2026-01-03,3,poor"
+  index    | "month,index\n2026-01,1\n2026-02,2\n2026-03,3"
+  factors  | "condition,factor\ngood,1\nfair,2\npoor,3"
+}
+
+type Grid = List<List<Text>>
+
+fn File.grid(self) -> Grid {
+  @lines.lines().map(line => line.split(',').map(cell => "{cell}"))
+}
+
+fn add_column(edit grid: Grid, at: Int, name: Str) {
+  for number, edit row in grid {
+    row.insert(at, if number == 0 { name } else { "x" })
+  }
+}
+
+fn typed(grid: Grid, ending: Str = "\n") -> Text { grid.map(row => row.join(",")).join(ending) }
+
+// Returns all that's read from the file, with a line for each row.
+fn File.read(self, text: Str) -> List<Text> {
+  match self {
+    :sales => sales(text)
+      .map(sale => "{sale.id} {sale.date} {sale.price.to_fixed(2)} {sale.condition.name}")
+    :index => index(text).map((month, level) => "{month} {level.to_fixed(2)}")
+    :factors => factors(text).map((condition, factor) => "{condition.name} {factor.to_fixed(2)}")
+  }
+}
+
+fn expect_no_row_is_harmed(file: File, plain: Grid, marked: Text) {
+  intended = file.read(typed(plain))
+  expect intended.size == plain.size - 1
+  found = file.read(marked) catch _ { return }
+  expect (marked, found) == (marked, intended)
+}
+
+test "ditto marks never lose or mix up rows, in any file or layout" (file: File, seed: u64) {
+  var rng = random.new(seed), plain = file.grid()
+  for number in 0..rng.below(5) {
+    add_column(edit plain, rng.below(plain[0].size + 1), "n{number}")
+  }
+
+  for _ in 0..20 {
+    var marked = copy plain
+    for _ in 0..rng.between(1, 4) {
+      padding = if rng.chance(0.3) { blank(edit rng) } else { "" }
+      marked[rng.between(1, 3)][rng.below(plain[0].size)] = "\"{padding}"
+    }
+
+    ending = if rng.chance(0.5) { "\n" } else { "\r\n" }
+    expect_no_row_is_harmed(file, plain, typed(marked, ending) + ending.repeat(rng.below(2)))
+  }
+}
+
+test "no placing of ditto marks in two neighboring sales loses one or mixes them up" {
+  var plain = File.sales.grid()
+  for at in [0, 5, 6] { add_column(edit plain, at, "n{at}") }
+
+  width = plain[0].size
+  for placing in 0..2.pow(2 * width) {
+    var marked = copy plain
+    for at in 0..2 * width {
+      if ((placing >> at) & 1) == 1 { marked[1 + at / width][at % width] = "\"" }
+    }
+
+    expect_no_row_is_harmed(:sales, plain, typed(marked))
+  }
+}
