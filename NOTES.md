@@ -16,9 +16,8 @@
   "1 Elm St" and "1 Elm Street" both count toward the minimum. It could warn of such rows, but
   refusing them would also refuse twin units that were sold together.
 - **Should a file that may be damaged be refused, even if it's valid CSV?** It's read as it stands.
-  An index that's cut off at `2026-06,20` scales every price by that 20. A lone `"` as a ditto mark
-  in two rows' notes makes one cell of all that's between them, so the later sale is never seen.
-  Requiring a final line break, and none inside a cell, would catch both, but refuse some good files.
+  An index that's cut off at `2026-06,20` scales every price by that 20. Requiring a final line
+  break would catch that, but refuse some good files.
 - **Should two ignored columns be allowed one name?** An export with two `notes` columns is refused,
   though neither is used.
 
@@ -38,6 +37,7 @@
 8. Every adjusted sale meets the same outlier fence, which is the one in README.md. It never removes
    more than half of them.
 9. My numbers are read exactly, and are rounded only to be printed, to the nearest.
+10. A lone quote typed as a ditto mark never makes a sale vanish, or gives it another sale's figures.
 
 ## Other rules
 - Ids, conditions and column names are compared without regard to case, surrounding spaces or
@@ -47,6 +47,8 @@
 - Blank rows are skipped, wherever they are and however many cells they have. A blank cell in a
   needed column is an error, and so are two columns with one name. A cell is blank if it has only
   spaces and invisible characters.
+- In the rule on ditto marks, any space or invisible character counts as a space, and a CR by itself
+  counts as a line break. Quotes that don't make valid CSV are reported as a CSV error.
 - Kept sales are listed by adjusted price and then by id, and excluded ones by id.
 - A sale with several faults is shown with the first of these: its date, its month, its condition.
 - An option that's given twice is an error.

@@ -56,6 +56,14 @@ Numbers are plain decimals above zero, of any length, such as 412000 or 1.05, wi
 or commas. A malformed row, or an id, month or condition that's listed twice, stops the run with its
 file and line.
 
+A quoted cell may run over several lines. But a lone `"` that's typed as a ditto mark opens such a
+cell too, and would swallow a row. So a cell is refused if it isn't blank, holds a line break, and
+begins, after any spaces, with a comma or a line break. That goes for every column of all three
+files, headers included. A blank cell with a line break is refused only if the row's cells that
+begin with a comma hold enough commas for a whole row, which is how ditto marks at the end of one
+line and the start of the next can hide a sale. Other stray quotes that pair up are read as CSV reads
+them, so `"big` in one row and `6 ft"` in the next make one cell of all that's between them.
+
 ## The method
 
 1. **Adjust.** A price is multiplied by the valuation month's index over the sale month's, and by the
@@ -105,8 +113,8 @@ the quartiles rest on that check. All of the proofs rely on the claims of Stet's
 
 Only tested:
 - Reading the options and the CSV files: which cell goes where, dates, matching names without regard
-  to case, spacing or invisible characters, and refusing a zero or a repeated id, month or
-  condition. So it's only tested that each row of a file is read, and that no sale counts twice.
+  to case, spacing or invisible characters, and refusing ditto marks, a zero or a repeated id, month
+  or condition. So it's only tested that each row of a file is read, and that no sale counts twice.
 - The report: which number goes in which cell, the percentages, the wording, the order of its lines,
   and the exit codes. So it's also only tested that its whole text is the same for any order of rows.
 

@@ -4,6 +4,7 @@ import csv
 import time { Date, YearMonth }
 import unicode
 import ./adjustment { Condition, Sale }
+import ./ditto
 import ./fraction { Fraction, Positive }
 import ./names
 
@@ -74,7 +75,16 @@ fn next_filled_row(edit reader: csv.Reader) -> Bool {
   loop {
     has_row = reader.next() catch e { fail malformed(e.line, e.kind) }
     if not has_row { return false }
-    if not reader.row.all(cell => names.is_blank(cell)) { return true }
+    if reader.row.all(cell => names.is_blank(cell)) { continue }
+    if ditto.may_have_joined_rows(reader.row) {
+      fail Mistake {
+        line: reader.line,
+        message: "a quoted cell runs on to the next line, "
+          + "so a lone quote may have been used as a ditto mark",
+      }
+    }
+
+    return true
   }
 }
 

@@ -186,3 +186,54 @@ test "no placing of ditto marks in two neighboring sales loses one or mixes them
     expect_no_row_is_harmed(:sales, plain, typed(marked))
   }
 }
+
+fn is_refused_as_ditto(file: File, text: Str, line: Int) -> Bool {
+  _ = file.read(text) catch e { return e.line == line and e.message.ends_with("ditto mark") }
+  false
+}
+
+test "a cell that begins like a ditto mark is refused in any column, at its row's first line" {
+  (file, ending) = (each(File.all), each("\n", "\r\n"))
+  cell = each(",\n", ", x\ny", "\nx", " \t,x\n", "\u{a0}\u{200b}\n\nx", "\n,", "\n\"\"", "\rx")
+  var plain = file.grid()
+  add_column(edit plain, 1, "notes")
+  plain[1][1] = "\"two{ending}lines\""
+  for row, line in [1, 2, 4, 5] {
+    for column in 0..plain[row].size {
+      var marked = copy plain
+      marked[row][column] = "\"{cell.replace("\n", ending)}\""
+      expect is_refused_as_ditto(file, typed(marked, ending), line)
+    }
+  }
+}
+
+test "other remarks are read, even side by side" {
+  remarks = ["New roof.\nPool, too.", "a\n,b", "\"\"", "\"\"\n,", ", as above", ",", "\n", " \n\t"]
+  (file, ending) = (each(File.all), each("\n", "\r\n"))
+  var grid = file.grid()
+  for name in ["one", "other"] {
+    add_column(edit grid, 0, name)
+    grid[2][0] = "\"{remarks[each(0..remarks.size)].replace("\n", ending)}\""
+  }
+
+  expect file.read(typed(grid, ending)) == file.read(file.lines)
+}
+
+test "ditto marks are named as the fault even if they change a row's width" {
+  expect is_refused_as_ditto(:sales, "{header}a,\",1,good\nb,2026-01-01,\",good\n", 2)
+}
+
+test "ditto marks that end one line and start the next can't hide a sale" {
+  text = """
+    street,id,date,price,condition,agent,notes
+    Elm,a,2026-01-01,1,",","
+    ",",2026-01-02,2,fair,Ann,"
+    """
+
+  expect is_refused_as_ditto(:sales, text, 2)
+}
+
+test "other stray quotes that pair up are read as CSV reads them" {
+  text = "id,date,price,condition,notes\na,2026-01-01,1,good,\"big\nb,2026-01-01,2,good,6 ft\"\n"
+  expect sales(text).map(sale => sale.id) == ["a"]
+}

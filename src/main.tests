@@ -258,3 +258,34 @@ test "ditto marks stop the run, and don't swallow a sale" with scenarios {
     }
   })
 }
+
+// Returns the report on sales A, B and C, all of June 1, at 300,000, 305,000 and 310,000.
+fn report_on_three(supplied: Int) -> Text {
+  """
+    Valuation date: 2026-06-30
+    Condition: good
+    Sales kept: 3 of {supplied} (minimum 3)
+
+    Lower quartile  300,000.00
+    Median          305,000.00
+    Upper quartile  310,000.00
+
+    Kept  Sold        Days       Price  x Index  x Condition    Adjusted  Weight  Running
+    A     2026-06-01    29  300,000.00   1.0000       1.0000  300,000.00  33.33%   33.33%
+    B     2026-06-01    29  305,000.00   1.0000       1.0000  305,000.00  33.33%   66.67%
+    C     2026-06-01    29  310,000.00   1.0000       1.0000  310,000.00  33.33%  100.00%
+
+    """
+}
+
+test "remarks may run over several lines" with scenarios {
+  with_tool(() => {
+    write_file(
+      "sales.csv",
+      "id,date,price,condition,notes\nA,2026-06-01,300000,good,\"New roof.\nPool, too.\"\n"
+        + "B,2026-06-01,305000,good,\"\"\"\"\nC,2026-06-01,310000,good,\", as above\"\n",
+    )
+    expect run_command("{end_of_june} --minimum 3")
+      == CommandResult { exit_code: 0, stdout: report_on_three(3) }
+  })
+}

@@ -12,6 +12,6 @@ pub fn key(name: Str) -> Text {
   unicode.name_key(unicode.words(visible).join(" "))
 }
 
-pub fn is_blank(text: Str) -> Bool {
-  text.chars.all(c => c.is_space() or unicode.is_default_ignorable(c))
-}
+pub fn is_blank(text: Str) -> Bool { text.chars.all(is_blank_char) }
+
+pub fn is_blank_char(c: Char) -> Bool { c.is_space() or unicode.is_default_ignorable(c) }

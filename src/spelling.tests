@@ -23,9 +23,10 @@ pub fn blank(edit rng: random.Rng) -> Text {
 }
 
 // Returns text that a person would read as `name`. Its case, its spacing, its invisible characters
-// and the way that its accents are encoded may all differ.
+// and the way that its accents are encoded may all differ. It never begins with a line break, since
+// such a cell is refused as a ditto mark.
 pub fn respelled(name: Str, edit rng: random.Rng) -> Text {
-  var text = blank(edit rng)
+  var text = blank(edit rng).replace("\n", " ").replace("\r", " ")
   letters = if rng.chance(0.5) { unicode.nfd(name) } else { unicode.nfc(name) }
   for letter in letters.chars {
     if letter == ' ' {
