@@ -289,3 +289,31 @@ test "remarks may run over several lines" with scenarios {
       == CommandResult { exit_code: 0, stdout: report_on_three(3) }
   })
 }
+
+test "an export may have two unused columns with one name" with scenarios {
+  with_tool(() => {
+    write_file(
+      "sales.csv",
+      """
+        id,date,price,condition,notes,Notes
+        A,2026-06-01,300000,good,a,b
+        B,2026-06-01,305000,good,,
+        C,2026-06-01,310000,good,,
+        D,2026-06-01,3000000,good,,
+        """,
+    )
+    write_file("index.csv", "source,month,index,source\nx,2026-06,200,y\n")
+    write_file("factors.csv", "condition,factor,price,price\ngood,1,,\n")
+    excluded = """
+      Excluded  Sold               Price  Why
+      D         2026-06-01  3,000,000.00  outlier: adjusts to 3,000,000.00, more than 30,750.00 above 307,500.00
+      """
+
+    expect run_command("{end_of_june} --minimum 3")
+      == CommandResult { exit_code: 0, stdout: "{report_on_three(4)}\n{excluded}\n" }
+
+    write_file("sales.csv", "id,date,price,condition,Price\nA,2026-06-01,300000,good,310000\n")
+    expect run_command("{end_of_june} --minimum 1")
+      == bad_input("sales.csv, line 1: two columns have the same name")
+  })
+}
