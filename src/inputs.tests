@@ -237,3 +237,23 @@ test "other stray quotes that pair up are read as CSV reads them" {
   text = "id,date,price,condition,notes\na,2026-01-01,1,good,\"big\nb,2026-01-01,2,good,6 ft\"\n"
   expect sales(text).map(sale => sale.id) == ["a"]
 }
+
+// One file's column is an unused one in another.
+const column_names = [
+  "id", "date", "price", "condition", "month", "index", "factor", "notes", "i d", "",
+]
+
+test "added columns change nothing, unless one has a used column's name" (file: File, seed: u64) {
+  var rng = random.new(seed), grid = file.grid(), repeats_used_name = false
+  for _ in 0..rng.below(7) {
+    name = column_names[rng.below(column_names.size)]
+    add_column(edit grid, rng.below(grid[0].size + 1), "\"{respelled(name, edit rng)}\"")
+    if file.grid()[0].has(name) { repeats_used_name = true }
+
+    if repeats_used_name {
+      expect mistake_in(() => { _ = file.read(typed(grid)) }) == "1: two columns have the same name"
+    } else {
+      expect file.read(typed(grid)) == file.read(file.lines)
+    }
+  }
+}
