@@ -18,8 +18,6 @@
 - **Should a file that may be damaged be refused, even if it's valid CSV?** It's read as it stands.
   An index that's cut off at `2026-06,20` scales every price by that 20. Requiring a final line
   break would catch that, but refuse some good files.
-- **Should two ignored columns be allowed one name?** An export with two `notes` columns is refused,
-  though neither is used.
 
 ## Rules that must always hold
 1. I never get a value from fewer sales than my minimum, and I always get one from that many.
@@ -38,6 +36,7 @@
    more than half of them.
 9. My numbers are read exactly, and are rounded only to be printed, to the nearest.
 10. A lone quote typed as a ditto mark never makes a sale vanish, or gives it another sale's figures.
+11. The names of the columns that the run doesn't use never change the report.
 
 ## Other rules
 - Ids, conditions and column names are compared without regard to case, surrounding spaces or
@@ -45,10 +44,10 @@
   printed as they're compared, so "Sehr  GROß" is "sehr gross". Two sales of one house need
   different ids.
 - Blank rows are skipped, wherever they are and however many cells they have. A blank cell in a
-  needed column is an error, and so are two columns with one name. A cell is blank if it has only
-  spaces and invisible characters.
+  needed column is an error. A cell is blank if it has only spaces and invisible characters.
 - In the rule on ditto marks, any space or invisible character counts as a space, and a CR by itself
-  counts as a line break. Quotes that don't make valid CSV are reported as a CSV error.
+  counts as a line break. Quotes that don't make valid CSV are reported as a CSV error. A header's
+  cells follow the rule too, even in an unused column, since a mark there could swallow a sale.
 - Kept sales are listed by adjusted price and then by id, and excluded ones by id.
 - A sale with several faults is shown with the first of these: its date, its month, its condition.
 - An option that's given twice is an error.

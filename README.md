@@ -44,7 +44,8 @@ prints
 
 ## The files
 
-Each is UTF-8 CSV with a header. Rows and columns may be in any order, and other columns are ignored.
+Each is UTF-8 CSV with a header. Rows and columns may be in any order, and other columns are ignored,
+even if they share a name. A column that's used can't be there twice.
 
 | Option | Columns |
 |-|-|

@@ -52,14 +52,14 @@ pub fn factors(text: Str) -> Map<Condition, Positive> {
   found
 }
 
-// `positions` has the place of each named column.
+// `positions` has the place of each column that's used.
 type Row { reader: read csv.Reader, positions: read Map<Text, Int> }
 
 // The header is read here, since `csv.named_reader` refuses a blank row that's narrower or wider.
 fn each_row(text: Str, columns: [Str], handle: fn(Row) fails Mistake) {
   var reader = csv.reader(text, ',')
   header: List<Text> = if next_filled_row(edit reader) { reader.row } else { [] }
-  positions = column_positions(header, reader.line)
+  positions = column_positions(header, columns, reader.line)
   if columns.first_where(column => not positions.has(column)) is some(missing) {
     fail Mistake { line: reader.line, message: "the header has no column named {missing}" }
   }
@@ -88,12 +88,13 @@ fn next_filled_row(edit reader: csv.Reader) -> Bool {
   }
 }
 
-fn column_positions(header: [Text], line: Int) -> Map<Text, Int> {
+fn column_positions(header: [Text], columns: [Str], line: Int) -> Map<Text, Int> {
   var positions = Map<Text, Int>()
   for at, cell in header {
     name = names.key(cell)
+    if not columns.has(name) { continue }
     if positions.has(name) { fail malformed(line, :duplicate_column) }
-    if not name.is_empty() { positions[name] = at }
+    positions[name] = at
   }
 
   positions

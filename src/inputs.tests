@@ -75,7 +75,7 @@ test "any kind of space may surround a column's name" {
   expect sales("\u{a0}id,date ,Price\u{a0},condition\na,2026-01-01,1,good\n").size == 1
 }
 
-test "no two columns may have one name, but several may have none" {
+test "a used column can't be there twice, but several columns may have no name" {
   expect sales_mistake("id,date,price,condition, PRICE\n") == "1: two columns have the same name"
   expect sales("id,,date,price,condition,\na,x,2026-01-01,1,good,y\n").size == 1
 }
@@ -97,12 +97,11 @@ test "two names are a repeat exactly when they read the same" (seed: u64) {
         _ = factors("condition,factor\n\"{first}\",1\n\"{second}\",2")
       })
 
-      as_columns = sales_mistake("\"{first}\",\"{second}\",{header}")
+      expect sales_mistake("\"{first}\",\"{second}\",{header}") == "none"
       if one == other {
         expect as_ids.ends_with("is listed twice") and as_conditions.ends_with("is listed twice")
-        expect as_columns == "1: two columns have the same name"
       } else {
-        expect as_ids == "none" and as_conditions == "none" and as_columns == "none"
+        expect as_ids == "none" and as_conditions == "none"
       }
     }
   }
