@@ -1,23 +1,10 @@
 # Notes
 
 ## Open questions
-- **Should a sale that can't be adjusted stop the run?** The brief only speaks of excluding
-  outliers. A sale whose month isn't in the index, or whose condition isn't in the table, is
-  excluded and listed with that reason. Nothing is guessed for it.
-- **May a sale after the valuation date be used?** It's excluded and listed, since the market
-  couldn't have known of it on that date.
-- **Should a minimum below three be allowed?** Two prices can't show an outlier, so 300,000 and a
-  mistyped 3,000,000 give a median of 1,650,000 with `--minimum 2`, and no warning. The same goes for
-  more sales if half of them are wrong. It could warn, or require three.
-- **Should old sales count toward the minimum?** They do, at any age. If the index lacks a recent
-  month, that month's sales are excluded, and the value may rest on sales from years ago. There could
-  be an option for the greatest age.
-- **Are two rows with the same date, price and condition one sale?** Only the id decides, so
-  "1 Elm St" and "1 Elm Street" both count toward the minimum. It could warn of such rows, but
-  refusing them would also refuse twin units that were sold together.
-- **Should a file that may be damaged be refused, even if it's valid CSV?** It's read as it stands.
-  An index that's cut off at `2026-06,20` scales every price by that 20. Requiring a final line
-  break would catch that, but refuse some good files.
+- **May the rule on ditto marks refuse one kind of blank cell?** The owner's rule lets every blank
+  cell through. But a mark that ends one line and a mark that starts the next enclose a blank cell,
+  and with more marks in those two rows, a sale can still vanish. Rules 2 and 10 come first, so such
+  a row is refused, as README.md says. Any other blank cell with a line break is read.
 
 ## Rules that must always hold
 1. I never get a value from fewer sales than my minimum, and I always get one from that many.
@@ -37,6 +24,8 @@
 9. My numbers are read exactly, and are rounded only to be printed, to the nearest.
 10. A lone quote typed as a ditto mark never makes a sale vanish, or gives it another sale's figures.
 11. The names of the columns that the run doesn't use never change the report.
+12. I'm warned exactly when my value rests on prices more than a factor of two apart, and the warning
+    changes nothing else.
 
 ## Other rules
 - Ids, conditions and column names are compared without regard to case, surrounding spaces or

@@ -55,7 +55,9 @@ even if they share a name. A column that's used can't be there twice.
 
 Numbers are plain decimals above zero, of any length, such as 412000 or 1.05, with no currency sign
 or commas. A malformed row, or an id, month or condition that's listed twice, stops the run with its
-file and line.
+file and line. Only the id says whether two rows are one sale, so "1 Elm St" and "1 Elm Street" both
+count, even with the same date and price. A file needs no final line break, so a number that's cut
+short is read as it stands.
 
 A quoted cell may run over several lines. But a lone `"` that's typed as a ditto mark opens such a
 cell too, and would swallow a row. So a cell is refused if it isn't blank, holds a line break, and
@@ -68,13 +70,14 @@ them, so `"big` in one row and `6 ft"` in the next make one cell of all that's b
 ## The method
 
 1. **Adjust.** A price is multiplied by the valuation month's index over the sale month's, and by the
-   house's factor over the sale's. A sale is excluded if it's after the valuation date, or if its
-   month or its condition isn't in the files.
+   house's factor over the sale's. A sale is excluded and listed if it's after the valuation date,
+   or if its month or its condition isn't in the files.
 2. **Remove outliers.** Take the plain median of the adjusted prices, and the median of their
    distances from it. A price is an outlier if it's further from the median than both 4.5 times that
    distance (about three standard deviations) and 10% of the median. The test runs once and ignores
    age. It needs three prices to find an outlier.
-3. **Check the minimum** against the sales that remain.
+3. **Check the minimum** against the sales that remain. A sale of any age counts toward it, and it may
+   be as low as 1.
 4. **Weight.** A sale weighs H / (H + its age in days). H is `--half-weight-age`, 180 by default, so
    a sale counts half at 180 days and a third at 360. No sale is too old to count.
 5. **Find the quartiles.** From the lowest price up, each is the price at which accumulated weight
