@@ -83,6 +83,12 @@ them, so `"big` in one row and `6 ft"` in the next make one cell of all that's b
 5. **Find the quartiles.** From the lowest price up, each is the price at which accumulated weight
    reaches a quarter, a half or three quarters of the total. If the weight lands exactly there, it's
    the midpoint of that price and the next.
+6. **Warn of a wide range.** If half of the prices are mistyped, no outlier test can tell which half.
+   So when there's a value, and the highest adjusted price kept is more than twice the lowest, this
+   line comes directly under "Sales kept". The value and the exit code stay the same. Exactly twice
+   gives no warning, and a smaller slip goes unflagged.
+
+       Warning: the highest adjusted price kept is more than twice the lowest.
 
 All of this is done in exact fractions. Numbers are rounded only to be printed, with a half going up,
 so a running share that's shown as 50.00% may be just off the boundary.

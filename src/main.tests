@@ -155,7 +155,9 @@ test "the command agrees with a model, in any order of rows" (
     shown: List<Text> =
       section(ran.stdout, "Lower quartile").map(line => "{line.words().last() else ""}")
     expect shown == if has_value { expected.quartiles } else { [] }
-    expect ran.stdout.contains("kept: {expected.kept.size} of {rows.size} (minimum {minimum})\n")
+    expect section(ran.stdout, "Valuation")[2..].join("\n")
+      == model.count_lines(rows, expected, minimum).join("\n")
+    expect ran.stdout.count("Warning") == section(ran.stdout, "Valuation").size - 3
     expect table_rows(ran.stdout, "Kept") == model.kept_lines(rows, expected, has_value)
     expect table_rows(ran.stdout, "Excluded") == model.excluded_lines(rows, expected)
     expect run_shuffled(rows, minimum, edit rng) == ran
@@ -315,5 +317,69 @@ test "an export may have two unused columns with one name" with scenarios {
     write_file("sales.csv", "id,date,price,condition,Price\nA,2026-06-01,300000,good,310000\n")
     expect run_command("{end_of_june} --minimum 1")
       == bad_input("sales.csv, line 1: two columns have the same name")
+  })
+}
+
+fn run_on_sales(rows: Str, minimum: Int) -> CommandResult {
+  write_file("sales.csv", "id,date,price,condition\n{rows}\n")
+  write_file("index.csv", "month,index\n2026-05,160\n2026-06,200\n")
+  run_command("{end_of_june} --minimum {minimum}")
+}
+
+fn valued(report: Str) -> CommandResult {
+  CommandResult { exit_code: 0, stdout: "Valuation date: 2026-06-30\nCondition: good\n{report}\n" }
+}
+
+const one_slip = "A,2026-06-01,300000,good\nB,2026-06-01,3000000,good"
+
+test "a wild range still has its value, with a warning" with scenarios {
+  with_tool(() => {
+    expect run_on_sales(one_slip, 2) == valued("""
+      Sales kept: 2 of 2 (minimum 2)
+      Warning: the highest adjusted price kept is more than twice the lowest.
+
+      Lower quartile    300,000.00
+      Median          1,650,000.00
+      Upper quartile  3,000,000.00
+
+      Kept  Sold        Days         Price  x Index  x Condition      Adjusted  Weight  Running
+      A     2026-06-01    29    300,000.00   1.0000       1.0000    300,000.00  50.00%   50.00%
+      B     2026-06-01    29  3,000,000.00   1.0000       1.0000  3,000,000.00  50.00%  100.00%
+      """)
+
+    two_slips = "{one_slip}\nC,2026-06-01,310000,good\nD,2026-06-01,3100000,good"
+    expect run_on_sales(two_slips, 3) == valued("""
+      Sales kept: 4 of 4 (minimum 3)
+      Warning: the highest adjusted price kept is more than twice the lowest.
+
+      Lower quartile    305,000.00
+      Median          1,655,000.00
+      Upper quartile  3,050,000.00
+
+      Kept  Sold        Days         Price  x Index  x Condition      Adjusted  Weight  Running
+      A     2026-06-01    29    300,000.00   1.0000       1.0000    300,000.00  25.00%   25.00%
+      C     2026-06-01    29    310,000.00   1.0000       1.0000    310,000.00  25.00%   50.00%
+      B     2026-06-01    29  3,000,000.00   1.0000       1.0000  3,000,000.00  25.00%   75.00%
+      D     2026-06-01    29  3,100,000.00   1.0000       1.0000  3,100,000.00  25.00%  100.00%
+      """)
+  })
+}
+
+test "there's no warning at exactly twice the adjusted price, or with no value" with scenarios {
+  with_tool(() => {
+    expect run_on_sales("A,2026-05-31,240000,good\nB,2026-06-30,600000,good", 2) == valued("""
+      Sales kept: 2 of 2 (minimum 2)
+
+      Lower quartile  300,000.00
+      Median          600,000.00
+      Upper quartile  600,000.00
+
+      Kept  Sold        Days       Price  x Index  x Condition    Adjusted  Weight  Running
+      A     2026-05-31    30  240,000.00   1.2500       1.0000  300,000.00  46.15%   46.15%
+      B     2026-06-30     0  600,000.00   1.0000       1.0000  600,000.00  53.85%  100.00%
+      """)
+
+    declined = run_on_sales(one_slip, 3)
+    expect declined.exit_code == 1 and not declined.stdout.contains("Warning")
   })
 }

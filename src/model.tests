@@ -24,6 +24,7 @@ pub table Price | amount: Int {
   usual         | 300
   higher        | 315
   highest       | 360
+  doubled       | 600
   wild          | 900
 }
 
@@ -72,6 +73,17 @@ pub fn answer(rows: [Row]) -> Answer {
     prices: adjusted,
     outliers,
   }
+}
+
+// The report's first section, from its "Sales kept" line on.
+pub fn count_lines(rows: [Row], found: Answer, minimum: Int) -> List<Text> {
+  var lines: List<Text> = ["Sales kept: {found.kept.size} of {rows.size} (minimum {minimum})"]
+  prices = found.prices.values().sorted()
+  if prices.size >= minimum and prices[prices.size - 1] > 2 * prices[0] {
+    lines.push("Warning: the highest adjusted price kept is more than twice the lowest.")
+  }
+
+  lines
 }
 
 // The report's table of kept sales, with one space between cells.

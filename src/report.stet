@@ -7,6 +7,8 @@ import ./fraction { Fraction }
 import ./quartiles
 import ./valuation { Appraisal, Estimate, Exclusion, Policy, Reason }
 
+const wide_warning = "Warning: the highest adjusted price kept is more than twice the lowest.\n"
+
 pub fn render(appraisal: Appraisal, house: House, policy: Policy) -> Text {
   var sections: List<Text> = [summary(appraisal, house, policy)]
   if not appraisal.kept.is_empty() { sections.push(kept_table(appraisal, house)) }
@@ -26,15 +28,16 @@ fn summary(appraisal: Appraisal, house: House, policy: Policy) -> Text {
   condition = printf.replace_control_chars(house.condition.name)
   supplied = appraisal.kept.size + appraisal.excluded.size
   heading = "Valuation date: {house.valuation_date}\nCondition: {condition}\n"
-    + "Sales kept: {appraisal.kept.size} of {supplied} (minimum {policy.minimum})\n\n"
-  estimate = appraisal.estimate else return heading + "No value: too few sales remain.\n"
+    + "Sales kept: {appraisal.kept.size} of {supplied} (minimum {policy.minimum})\n"
+  estimate = appraisal.estimate else return "{heading}\nNo value: too few sales remain.\n"
+  warning = if estimate.is_wide { wide_warning } else { "" }
   rows: List<List<Text>> = [
     ["Lower quartile", money(estimate.quartiles.lower)],
     ["Median", money(estimate.quartiles.median)],
     ["Upper quartile", money(estimate.quartiles.upper)],
   ]
 
-  heading + unicode.format_table(rows, [:left, :right])
+  "{heading}{warning}\n{unicode.format_table(rows, [:left, :right])}"
 }
 
 // The sales are in order of adjusted price, so that a reader can follow the weight to each

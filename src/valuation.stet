@@ -10,6 +10,7 @@ import ./matching { values_match }
 import ./outliers { Fence, is_fence_of, is_outside, is_same_fence }
 import ./quartiles { Point, Quartiles, are_quartiles }
 import ./recency { Age, HalfWeightAge }
+import ./spread
 
 pub type Minimum = Int where it >= 1
 pub data Policy { minimum: Minimum, half_weight_age: HalfWeightAge }
@@ -17,8 +18,9 @@ pub data Policy { minimum: Minimum, half_weight_age: HalfWeightAge }
 pub type Reason = cannot_adjust(Obstacle) | outlier(price: Fraction, fence: Fence)
 pub data Exclusion { sale: Sale, reason: Reason }
 
-// There's a point for each sale that was kept, in the same order.
-pub data Estimate { points: List<Point>, quartiles: Quartiles }
+// There's a point for each sale that was kept, in the same order. It's wide if the highest of their
+// prices is more than twice the lowest.
+pub data Estimate { points: List<Point>, quartiles: Quartiles, is_wide: Bool }
 
 // It has no estimate if too few sales were kept.
 pub data Appraisal { kept: List<Comparable>, excluded: List<Exclusion>, estimate: Estimate? }
@@ -223,7 +225,11 @@ fn weigh(kept: [Comparable], house: House, policy: Policy) -> Estimate {
   ages = kept.map(comparable => age(comparable.sale, house))
   weights = recency.weights(ages, policy.half_weight_age)
   points = List.filled_by(kept.size, i => Point { price: kept[i].price, weight: weights[i] })
-  Estimate { points, quartiles: Quartiles.of(points) }
+  Estimate {
+    points,
+    quartiles: Quartiles.of(points),
+    is_wide: spread.is_wide(kept.map(each => each.price)),
+  }
 }
 
 pub fn age(sale: Sale, house: House) -> Age {
