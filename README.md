@@ -110,8 +110,9 @@ Proved, for every calculation that finishes, from the rows as they were read:
   always weighs more than an older one, and two of one day weigh the same.
 - The quartiles are those of step 5 for the kept prices and their weights, midpoints included. They're
   in order, and within the kept prices.
+- A value is marked for the warning exactly when one kept price is more than twice another.
 - Reordering the sales, the index or the factors can't change which sales are kept, their adjusted
-  prices, why the others are excluded, whether there's a value, or the quartiles.
+  prices, why the others are excluded, whether there's a value, the quartiles, or that mark.
 
 Proved of a single number:
 - Text is read as a number exactly when it's a plain decimal, and then with its exact value.
@@ -126,7 +127,9 @@ Only tested:
   to case, spacing or invisible characters, and refusing ditto marks, a zero or a repeated id, month
   or condition. So it's only tested that each row of a file is read, and that no sale counts twice.
 - The report: which number goes in which cell, the percentages, the wording, the order of its lines,
-  and the exit codes. So it's also only tested that its whole text is the same for any order of rows.
+  and the exit codes. So it's also only tested that the warning is printed for a marked value and
+  changes no other line, and that the whole text is the same for any order of rows.
 
-The tests compare the quartiles and every cell of the report's tables with a separate model, on
-shuffled rows. They also run the example above, and 100,000 sales, which take about a second.
+The tests compare the quartiles, the warning and every cell of the report's tables with a separate
+model, on shuffled rows. They try every placing of ditto marks in two neighboring sales of seven
+columns. They also run the example above, and 100,000 sales, which take about a second.

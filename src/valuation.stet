@@ -112,6 +112,7 @@ spec fn is_estimate_of(
   are_weighted(estimate.points, kept, house, policy)
     and favors_newer(estimate.points, kept)
     and are_quartiles(estimate.points, estimate.quartiles)
+    and estimate.is_wide == spread.has_wide_pair(prices_of(kept))
 }
 
 // Fails with an Obstacle if the market has no index level or no factor for the house itself.
@@ -266,6 +267,7 @@ spec fn is_same_value(a: Estimate?, b: Estimate?) -> Bool {
   has_same_value(one.quartiles.lower, other.quartiles.lower)
     and has_same_value(one.quartiles.median, other.quartiles.median)
     and has_same_value(one.quartiles.upper, other.quartiles.upper)
+    and one.is_wide == other.is_wide
 }
 
 spec fn is_same_answer(a: Appraisal, b: Appraisal) -> Bool {

@@ -277,6 +277,7 @@ proof fn estimates_match(
   }
 
   prove quartiles.weights_match(a.points, a_sales, a_scale, b.points, b_sales, b_scale)
+  spread.wide_pairs_match(prices_of(a_kept), a_sales, prices_of(b_kept), b_sales)
   (of_a, of_b) = (a.quartiles, b.quartiles)
   quartiles.quartiles_match(
     a.points,
