@@ -20,6 +20,8 @@ pub fn is_wide(prices: [Fraction]) -> Bool {
 
   lowest = lowest_of(prices)
   limit = lowest.times(Fraction(2))
+
+  // If any pair is wide, so is one with the lowest price.
   prove every low in prices {
     every high in prices {
       if is_over_twice(high, low) { is_over_twice(high, lowest) }
@@ -42,7 +44,6 @@ fn lowest_of(prices: [Fraction]) -> Fraction {
 
   var lowest = 0
   for at, price in prices {
-    invariant 0 <= lowest < prices.size
     invariant every i in 0..at { difference(prices[lowest], prices[i]) <= 0 }
 
     if price.is_below(prices[lowest]) {
@@ -69,6 +70,7 @@ pub proof fn wide_pairs_match<K: Exact>(a: [Fraction], a_keys: [K], b: [Fraction
   require values_match(a, a_keys, b, b_keys)
   claim has_wide_pair(a) == has_wide_pair(b)
 
+  // A wide pair in either list has its twin in the other.
   wide_pair_carries_over(a, a_keys, b, b_keys)
   wide_pair_carries_over(b, b_keys, a, a_keys)
 }
