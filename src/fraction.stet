@@ -5,7 +5,8 @@ part proofs/fraction
 import big { Nat, power }
 
 // It isn't kept in lowest terms, so compare values with `is_below`, and not `==`.
-pub type Fraction { numerator: Nat, denominator: Nat } where not denominator.is_zero()
+pub type Fraction { pub readonly numerator: Nat, pub readonly denominator: Nat }
+  where not denominator.is_zero()
 
 // A price, an index level or a condition factor.
 pub type Positive = Fraction where not it.is_zero()

@@ -1,0 +1,48 @@
+// Exact fractions that may be negative, for rates and for the amounts that adjust a price.
+import big { Integer, Nat }
+import ./fraction { Fraction }
+
+// Like a Fraction, it isn't kept in lowest terms.
+pub type Signed { numerator: Integer, denominator: Nat } where not denominator.is_zero()
+
+pub fn Signed.new(take size: Fraction) -> Signed {
+  Signed { numerator: size.numerator.to_integer(), denominator: size.denominator }
+}
+
+// Reads a plain decimal, which may have a leading minus.
+pub fn Signed.parse(text: Str) -> Signed? {
+  if text.strip_prefix("-") is some(rest) { return Signed(try Fraction.parse(rest)).negated() }
+  Signed(try Fraction.parse(text))
+}
+
+pub fn Signed.size(self) -> Fraction { Fraction.ratio(@numerator.magnitude, @denominator) }
+
+pub fn Signed.is_above_zero(self) -> Bool { @numerator.sign() > 0 }
+
+pub fn Signed.negated(self) -> Signed {
+  Signed { numerator: @numerator.neg(), denominator: @denominator }
+}
+
+pub fn Signed.plus(self, other: Signed) -> Signed {
+  own = @numerator.mul(other.denominator.to_integer())
+  others = other.numerator.mul(@denominator.to_integer())
+  Signed { numerator: own.add(others), denominator: @denominator.mul(other.denominator) }
+}
+
+pub fn Signed.minus(self, other: Signed) -> Signed { @plus(other.negated()) }
+
+pub fn Signed.times(self, other: Signed) -> Signed {
+  Signed {
+    numerator: @numerator.mul(other.numerator),
+    denominator: @denominator.mul(other.denominator),
+  }
+}
+
+// Rounds the size, and then gives it a sign, unless it has rounded to zero.
+pub fn Signed.to_fixed(self, places: Size) -> Text {
+  require places > 0
+
+  digits = @size().to_fixed(places)
+  if digits == Fraction(0).to_fixed(places) { return digits }
+  if @is_above_zero() { "+{digits}" } else { "-{digits}" }
+}
