@@ -2,8 +2,17 @@
 import time { Date, YearMonth }
 import ./fraction { Fraction, Positive, has_same_value, is_ratio }
 import ./names
+import ./signed { Signed }
 
-pub data Sale { id: Text, date: Date, price: Positive, condition: Condition }
+pub data Sale {
+  id: Text,
+  date: Date,
+  price: Positive,
+  condition: Condition,
+  concession: Fraction = Fraction(0),  // what the seller gave back
+}
+
+fn Sale.net_price(self) -> Signed { Signed(@price).minus(Signed(@concession)) }
 
 // A condition's name, in a form that ignores case, spacing and invisible characters.
 pub type Condition { pub readonly name: Text }
@@ -102,12 +111,8 @@ pub fn adjust(sale: Sale, house: House, market: Market) -> Comparable {
   then = market.basis(sale.date, sale.condition)
   index_ratio = now.level.over(then.level)
   condition_ratio = now.factor.over(then.factor)
-  Comparable {
-    sale,
-    index_ratio,
-    condition_ratio,
-    price: sale.price.times(index_ratio).times(condition_ratio),
-  }
+  price = sale.net_price().times(Signed(index_ratio)).times(Signed(condition_ratio))
+  Comparable { sale, index_ratio, condition_ratio, price: price.size() }
 }
 
 // A sale has only one adjusted price.

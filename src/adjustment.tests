@@ -27,3 +27,8 @@ test "a sale with several faults is refused for its date, and then for its month
   expect adjusted("2026-07-01", "ruined") fails :after_valuation_date
   expect adjusted("2026-03-01", "ruined") fails :no_index(_)
 }
+
+test "a concession comes off before the price is scaled" {
+  discounted = Sale { ..sale("a", "2026-01-01", 300_000, "fair"), concession: Fraction(10_000) }
+  expect adjust(discounted, house(), market()).price.to_fixed(2) == "435,000.00"
+}

@@ -10,20 +10,38 @@ import ./names
 
 pub data Mistake { line: Int, message: Text }
 
-pub fn sales(text: Str) -> List<Sale> {
+const sale_columns: List<Text> = ["id", "date", "price", "condition"]
+
+// Returns the name as it's compared, or none if it's blank or its column has another use.
+pub fn extra_column(name: Str) -> Text? {
+  column = names.key(name)
+  if names.is_blank(name) or sale_columns.has(column) { none } else { column }
+}
+
+pub fn sales(text: Str, concession_column: Text? = none) -> List<Sale> {
+  var columns = copy sale_columns
+  if concession_column is some(column) { columns.push(column) }
+
   var found = List<Sale>(), ids = Set<Text>()
-  each_row(text, ["id", "date", "price", "condition"], row => {
+  each_row(text, columns, row => {
     id = row.text("id")
 
     // A sale that's listed twice would count twice toward the minimum.
     if not ids.add(names.key(id)) { fail row.repeated("id") }
     date = Date.parse(row.text("date")) else fail row.invalid("date", "a date, such as 2026-03-31")
-    found.push(Sale {
+    var sale = Sale {
       id,
       date,
       price: row.positive("price"),
       condition: Condition(row.text("condition")),
-    })
+    }
+
+    if concession_column is some(column) and row.figure(column) is some(concession) {
+      if not concession.is_below(sale.price) { fail row.invalid(column, "below the price") }
+      sale.concession = concession
+    }
+
+    found.push(sale)
   })
 
   found
@@ -56,7 +74,7 @@ pub fn factors(text: Str) -> Map<Condition, Positive> {
 type Row { reader: read csv.Reader, positions: read Map<Text, Int> }
 
 // The header is read here, since `csv.named_reader` refuses a blank row that's narrower or wider.
-fn each_row(text: Str, columns: [Str], handle: fn(Row) fails Mistake) {
+fn each_row(text: Str, columns: [Text], handle: fn(Row) fails Mistake) {
   var reader = csv.reader(text, ',')
   header: List<Text> = if next_filled_row(edit reader) { reader.row } else { [] }
   positions = column_positions(header, columns, reader.line)
@@ -88,7 +106,7 @@ fn next_filled_row(edit reader: csv.Reader) -> Bool {
   }
 }
 
-fn column_positions(header: [Text], columns: [Str], line: Int) -> Map<Text, Int> {
+fn column_positions(header: [Text], columns: [Text], line: Int) -> Map<Text, Int> {
   var positions = Map<Text, Int>()
   for at, cell in header {
     name = names.key(cell)
@@ -120,6 +138,15 @@ fn Row.text(self, column: Str) -> Text {
 fn Row.positive(self, column: Str) -> Positive {
   if Fraction.parse(@text(column)) is some(number) and not number.is_zero() { return number }
   fail @invalid(column, "a plain number above zero, such as 1234.5")
+}
+
+fn Row.quantity(self, column: Str) -> Fraction {
+  Fraction.parse(@text(column)) else fail @invalid(column, "a plain number, such as 0 or 1234.5")
+}
+
+// Returns none if the cell is blank.
+fn Row.figure(self, column: Str) -> Fraction? {
+  if names.is_blank(@cell(column)) { none } else { @quantity(column) }
 }
 
 fn Row.invalid(self, column: Str, wanted: Str) -> Mistake {

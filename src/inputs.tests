@@ -256,3 +256,22 @@ test "added columns change nothing, unless one has a used column's name" (file: 
     }
   }
 }
+
+fn with_concession(cell: Str) -> Text {
+  text = "id,date,price,condition,Seller  Paid\na,2026-01-01,300,good,\"{cell}\""
+  found = sales(text, "seller paid") catch e { return "{e.line}: {e.message}" }
+  found[0].concession.to_fixed(3)
+}
+
+test "a concession is blank, or a plain number below the price" {
+  for cell in ["", " \u{200b}", "0", "0.00"] { expect with_concession(cell) == "0.000" }
+  expect with_concession(" 299.999 ") == "299.999"
+  for cell in ["300", "300.00", "301"] {
+    expect with_concession(cell) == "2: the seller paid \"{cell}\" isn't below the price"
+  }
+
+  for cell in ["-5", "-0", "$5", "3%", "1,0", "none"] {
+    expect with_concession(cell)
+      == "2: the seller paid \"{cell}\" isn't a plain number, such as 0 or 1234.5"
+  }
+}

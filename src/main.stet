@@ -18,12 +18,14 @@ data Options {
   condition: Text,  // the house's condition, as the factors name it
   minimum: valuation.Minimum,  // the fewest sales that a value may rest on
   half_weight_age: recency.HalfWeightAge = 180,  // the age at which a sale counts half
+  concessions: Text?,  // the sales column that holds what the seller gave back
 }
 
 Options is cli.Cli {
   date as "--date YYYY-MM-DD",
   condition as "--condition NAME",
-  half_weight_age as "--half-weight-age DAYS"
+  half_weight_age as "--half-weight-age DAYS",
+  concessions as "--concessions COLUMN"
 }
 
 table Outcome | exit_code: u8 {
@@ -39,6 +41,14 @@ fn load<T: Owned>(path: Path, name: Str, parse: fn(Str) -> T fails Mistake) -> T
   text = io.read_text(path) catch e { fail Failure { outcome: :bad_input, message: "{e}" } }
   parse(text) catch mistake {
     fail Failure { outcome: :bad_input, message: "{name}, line {mistake.line}: {mistake.message}" }
+  }
+}
+
+fn concession_column(options: Options) -> Text? {
+  name = try options.concessions
+  inputs.extra_column(name) else fail Failure {
+    outcome: :bad_input,
+    message: "--concessions needs a column of its own, and can't use \"{name}\"",
   }
 }
 
@@ -70,7 +80,8 @@ fn run(options: Options) -> Outcome {
   // Nothing that went wrong can pass for a value or a refusal.
   claim if fails Failure(failure) { failure.outcome is :bad_input | :output_lost }
 
-  sales = load(options.sales.path(), options.sales.text(), inputs.sales)
+  concessions = concession_column(options)
+  sales = load(options.sales.path(), options.sales.text(), text => inputs.sales(text, concessions))
   market = Market {
     index: load(options.index.path(), options.index.text(), inputs.index),
     factors: load(options.factors.path(), options.factors.text(), inputs.factors),

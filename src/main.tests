@@ -383,3 +383,41 @@ test "there's no warning at exactly twice the adjusted price, or with no value" 
     expect declined.exit_code == 1 and not declined.stdout.contains("Warning")
   })
 }
+
+// Writes these sales, with the index and the factors that the grid's tests share.
+fn write_market(sales: Str) {
+  write_file("sales.csv", sales)
+  write_file("index.csv", "month,index\n2026-03,100\n2026-05,104\n2026-06,102\n")
+  write_file("factors.csv", "condition,factor\naverage,1.00\ngood,1.05\nexcellent,1.12\n")
+}
+
+const seller_paid = "--concessions 'seller paid'"
+
+test "a concession lowers the value only if its column is named" with scenarios {
+  with_tool(() => {
+    write_market("id,date,price,condition,Seller Paid\nA,2026-06-01,300000,good,5000\n")
+    expect run_command("{usual} --minimum 1").stdout.contains("Median          300,000.00\n")
+    expect run_command("{usual} --minimum 1 --concessions 'SELLER  paid'").stdout
+      .contains("Median          295,000.00\n")
+  })
+}
+
+test "a bad concession or concession column stops the run" with scenarios {
+  with_tool(() => {
+    for sold in ["2026-06-01", "2026-07-01"] {
+      write_market("id,date,price,condition,seller paid\nA,{sold},300000,good,300000\n")
+      expect run_command("{usual} --minimum 1 {seller_paid}")
+        == bad_input(`sales.csv, line 2: the seller paid "300000" isn't below the price`)
+    }
+
+    write_market("id,date,price,condition,,credit,Credit\nA,2026-06-01,300000,good,1,1,1\n")
+    expect run_command("{usual} --minimum 1 {seller_paid}")
+      == bad_input("sales.csv, line 1: the header has no column named seller paid")
+    expect run_command("{usual} --minimum 1 --concessions credit")
+      == bad_input("sales.csv, line 1: two columns have the same name")
+    for name in ["id", "Date", " price", "condition", "", " "] {
+      expect run_command("{usual} --minimum 1 --concessions '{name}'")
+        == bad_input("--concessions needs a column of its own, and can't use \"{name}\"")
+    }
+  })
+}
