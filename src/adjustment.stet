@@ -12,7 +12,7 @@ pub data Sale {
   concession: Fraction = Fraction(0),  // what the seller gave back
 }
 
-fn Sale.net_price(self) -> Signed { Signed(@price).minus(Signed(@concession)) }
+pub fn Sale.net_price(self) -> Signed { Signed(@price).minus(Signed(@concession)) }
 
 // A condition's name, in a form that ignores case, spacing and invisible characters.
 pub type Condition { pub readonly name: Text }

@@ -68,7 +68,7 @@ fn run(options: Options) -> Outcome {
       and (last Condition.new(options.condition) returned named and house.condition == named)
   }
 
-  claim before report.render(shown, _, _) {
+  claim before report.render(shown, _, _, _) {
     last valuation.appraise returned made and identical(shown, made)
   }
 
@@ -96,7 +96,8 @@ fn run(options: Options) -> Outcome {
     }
   }
 
-  io.with_stdout(add => add(report.render(appraisal, house, policy))) catch e {
+  shows_grid = options.concessions is not none
+  io.with_stdout(add => add(report.render(appraisal, house, policy, shows_grid))) catch e {
     fail Failure { outcome: :output_lost, message: "the output is incomplete: {e}" }
   }
 

@@ -421,3 +421,34 @@ test "a bad concession or concession column stops the run" with scenarios {
     }
   })
 }
+
+fn printed(exit_code: u8, report: Str) -> CommandResult {
+  CommandResult { exit_code, stdout: "{report}\n" }
+}
+
+test "the grid rounds an amount by its size, and gives zero no sign" with scenarios {
+  with_tool(() => {
+    write_market("""
+      id,date,price,condition,seller paid,area
+      A,2026-06-01,300000,good,0.004,big
+      B,2026-06-01,300000,good,2500.005,
+      """)
+    expect run_command("{usual} --minimum 2 {seller_paid}") == printed(0, """
+      Valuation date: 2026-06-15
+      Condition: good
+      Sales kept: 2 of 2 (minimum 2)
+
+      Lower quartile  297,500.00
+      Median          298,750.00
+      Upper quartile  300,000.00
+
+      Kept  Sold        Days       Price  x Index  x Condition    Adjusted  Weight  Running
+      B     2026-06-01    14  300,000.00   1.0000       1.0000  297,500.00  50.00%   50.00%
+      A     2026-06-01    14  300,000.00   1.0000       1.0000  300,000.00  50.00%  100.00%
+
+      Grid  Concession  Market  Condition     Net  Gross
+      B      -2,500.01    0.00       0.00  -0.83%  0.83%
+      A           0.00    0.00       0.00   0.00%  0.00%
+      """)
+  })
+}

@@ -4,14 +4,25 @@ import printf
 import unicode
 import ./adjustment { Comparable, House, Obstacle }
 import ./fraction { Fraction }
+import ./grid { Grid }
 import ./quartiles
 import ./valuation { Appraisal, Estimate, Exclusion, Policy, Reason }
 
 const wide_warning = "Warning: the highest adjusted price kept is more than twice the lowest.\n"
 
-pub fn render(appraisal: Appraisal, house: House, policy: Policy) -> Text {
+pub fn render(
+  appraisal: Appraisal,
+  house: House,
+  policy: Policy,
+  shows_grid: Bool = false,
+) -> Text {
   var sections: List<Text> = [summary(appraisal, house, policy)]
-  if not appraisal.kept.is_empty() { sections.push(kept_table(appraisal, house)) }
+  if not appraisal.kept.is_empty() {
+    order = kept_order(appraisal.kept)
+    sections.push(kept_table(appraisal, order, house))
+    if shows_grid { sections.push(grid_table(appraisal.kept, order)) }
+  }
+
   if not appraisal.excluded.is_empty() { sections.push(excluded_table(appraisal.excluded)) }
   sections.join("\n")
 }
@@ -42,16 +53,18 @@ fn summary(appraisal: Appraisal, house: House, policy: Policy) -> Text {
 
 // The sales are in order of adjusted price, so that a reader can follow the weight to each
 // quartile.
-fn kept_table(appraisal: Appraisal, house: House) -> Text {
-  kept = appraisal.kept
+fn kept_order(kept: [Comparable]) -> List<Int> {
   var order = List.filled_by(kept.size, at => at)
   order.sort_by(at => kept[at].sale.id[..])
   order.sort_with((a, b) => kept[a].price.is_below(kept[b].price))
+  order
+}
 
+fn kept_table(appraisal: Appraisal, order: [Int], house: House) -> Text {
   var rows: List<List<Text>> = [
     ["Kept", "Sold", "Days", "Price", "x Index", "x Condition", "Adjusted"],
   ]
-  for at in order { rows.push(comparable_cells(kept[at], house)) }
+  for at in order { rows.push(comparable_cells(appraisal.kept[at], house)) }
   if appraisal.estimate is some(estimate) { add_weight_columns(edit rows, estimate, order) }
 
   var alignments: List<unicode.Align> = [:left, :left]
@@ -80,6 +93,21 @@ fn add_weight_columns(edit rows: List<List<Text>>, estimate: Estimate, order: [I
     running = running.add(weight)
     rows[position + 1].append([percent(weight, total), percent(running, total)])
   }
+}
+
+fn grid_table(kept: [Comparable], order: [Int]) -> Text {
+  var rows: List<List<Text>> = [["Grid", "Concession", "Market", "Condition", "Net", "Gross"]]
+  for at in order {
+    grid = Grid.of(kept[at])
+    var cells: List<Text> = [kept[at].sale.id]
+    for amount in grid.amounts { cells.push(amount.to_fixed(2)) }
+    cells.append(["{grid.net.to_fixed(2)}%", "{grid.gross.to_fixed(2)}%"])
+    rows.push(cells)
+  }
+
+  var alignments: List<unicode.Align> = [:left]
+  alignments.grow_to(rows[0].size, :right)
+  unicode.format_table(rows, alignments)
 }
 
 fn excluded_table(excluded: [Exclusion]) -> Text {

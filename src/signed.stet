@@ -1,12 +1,12 @@
 // Exact fractions that may be negative, for rates and for the amounts that adjust a price.
-import big { Integer, Nat }
+import big { Integer }
 import ./fraction { Fraction }
 
 // Like a Fraction, it isn't kept in lowest terms.
-pub type Signed { numerator: Integer, denominator: Nat } where not denominator.is_zero()
+pub type Signed { numerator: Integer, denominator: Integer } where denominator.sign() > 0
 
 pub fn Signed.new(take size: Fraction) -> Signed {
-  Signed { numerator: size.numerator.to_integer(), denominator: size.denominator }
+  Signed { numerator: size.numerator.to_integer(), denominator: size.denominator.to_integer() }
 }
 
 // Reads a plain decimal, which may have a leading minus.
@@ -15,7 +15,9 @@ pub fn Signed.parse(text: Str) -> Signed? {
   Signed(try Fraction.parse(text))
 }
 
-pub fn Signed.size(self) -> Fraction { Fraction.ratio(@numerator.magnitude, @denominator) }
+pub fn Signed.size(self) -> Fraction {
+  Fraction.ratio(@numerator.magnitude, @denominator.magnitude)
+}
 
 pub fn Signed.is_above_zero(self) -> Bool { @numerator.sign() > 0 }
 
@@ -24,9 +26,10 @@ pub fn Signed.negated(self) -> Signed {
 }
 
 pub fn Signed.plus(self, other: Signed) -> Signed {
-  own = @numerator.mul(other.denominator.to_integer())
-  others = other.numerator.mul(@denominator.to_integer())
-  Signed { numerator: own.add(others), denominator: @denominator.mul(other.denominator) }
+  Signed {
+    numerator: @numerator.mul(other.denominator).add(other.numerator.mul(@denominator)),
+    denominator: @denominator.mul(other.denominator),
+  }
 }
 
 pub fn Signed.minus(self, other: Signed) -> Signed { @plus(other.negated()) }
@@ -36,6 +39,13 @@ pub fn Signed.times(self, other: Signed) -> Signed {
     numerator: @numerator.mul(other.numerator),
     denominator: @denominator.mul(other.denominator),
   }
+}
+
+pub fn sum(numbers: [Signed]) -> Signed {
+  var total = Signed(Fraction(0))
+  for number in numbers { total = total.plus(number) }
+
+  total
 }
 
 // Rounds the size, and then gives it a sign, unless it has rounded to zero.
