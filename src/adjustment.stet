@@ -1,4 +1,4 @@
-// Brings one sale's price to the valuation date and to the house's condition.
+// Brings one sale's price to the valuation date, and to the house's condition and features.
 import time { Date, YearMonth }
 import ./fraction { Fraction, Positive, has_same_value, is_ratio }
 import ./names
@@ -9,7 +9,8 @@ pub data Sale {
   date: Date,
   price: Positive,
   condition: Condition,
-  concession: Fraction = Fraction(0),  // what the seller gave back
+  concession: Fraction = Fraction(0),    // what the seller gave back
+  figures: Map<Text, Fraction> = Map(),  // its quantity of each feature, unless that was blank
 }
 
 pub fn Sale.net_price(self) -> Signed { Signed(@price).minus(Signed(@concession)) }
@@ -20,10 +21,26 @@ pub type Condition { pub readonly name: Text }
 pub fn Condition.new(name: Str) -> Condition { Condition { name: names.key(name) } }
 
 pub data Market { index: Map<YearMonth, Positive>, factors: Map<Condition, Positive> }
-pub data House { valuation_date: Date, condition: Condition }
 
-// Why a sale can't be adjusted. The last two can also be true of the house.
-pub type Obstacle = after_valuation_date | no_index(YearMonth) | no_factor(Condition)
+// The house has `quantity` of it, and each unit is worth `rate` today.
+pub data Feature {
+  name: Text,
+  quantity: Fraction,
+  rate: Signed,
+  typed_quantity: Text,
+  typed_rate: Text,
+}
+
+// The features are in name order.
+pub data House { valuation_date: Date, condition: Condition, features: List<Feature> = [] }
+
+// Why a sale can't be adjusted. The house too may have no index or no factor.
+pub type Obstacle =
+  | after_valuation_date
+  | no_index(YearMonth)
+  | no_factor(Condition)
+  | no_figure(feature: Text)
+  | zero_or_less
 
 // The index level and the condition factor that a price stands at.
 pub data Basis { level: Positive, factor: Positive }
@@ -33,6 +50,11 @@ pub data Comparable {
   index_ratio: Fraction,
   condition_ratio: Fraction,
   price: Fraction,
+}
+
+pub fn Feature.amount_for(self, sale: Sale) -> Signed {
+  figure = sale.figures.get(@name) else panic("a sale that lacks a figure is excluded first")
+  Signed(@quantity).minus(Signed(figure)).times(@rate)
 }
 
 pub fn Market.basis(self, date: Date, condition: Condition) -> Basis {
@@ -90,6 +112,8 @@ pub spec fn is_first_fault(obstacle: Obstacle, sale: Sale, house: House, market:
       and has_index
       and condition == sale.condition
       and not market.factors.has(condition)
+    :no_figure(_) | :zero_or_less =>
+      not is_late and has_index and market.factors.has(sale.condition)
   }
 }
 
@@ -109,9 +133,15 @@ pub fn adjust(sale: Sale, house: House, market: Market) -> Comparable {
   if sale.date > house.valuation_date { fail Obstacle.after_valuation_date }
   now = market.basis(house.valuation_date, house.condition)
   then = market.basis(sale.date, sale.condition)
+  if house.features.first_where(feature => not sale.figures.has(feature.name)) is some(lacking) {
+    fail Obstacle.no_figure(lacking.name)
+  }
+
   index_ratio = now.level.over(then.level)
   condition_ratio = now.factor.over(then.factor)
-  price = sale.net_price().times(Signed(index_ratio)).times(Signed(condition_ratio))
+  var price = sale.net_price().times(Signed(index_ratio)).times(Signed(condition_ratio))
+  for feature in house.features { price = price.plus(feature.amount_for(sale)) }
+  if not price.is_above_zero() { fail Obstacle.zero_or_less }
   Comparable { sale, index_ratio, condition_ratio, price: price.size() }
 }
 

@@ -2,7 +2,7 @@ import ./adjustment { Sale }
 import ./samples { house, market, sale }
 
 fn grid_of(sold: Sale) -> Text {
-  grid = Grid.of(adjustment.adjust(sold, house(), market()))
+  grid = Grid.of(adjustment.adjust(sold, house(), market()), house())
   amounts = grid.amounts.map(amount => amount.to_fixed(2)).join(" ")
   "{amounts}, net {grid.net.to_fixed(2)}, gross {grid.gross.to_fixed(2)}"
 }

@@ -1,12 +1,13 @@
-// Reads the three CSV files. A malformed row fails the whole file, since skipping it would change
+// Reads the CSV files. A malformed row fails the whole file, since skipping it would change
 // the value without a trace.
 import csv
 import time { Date, YearMonth }
 import unicode
-import ./adjustment { Condition, Sale }
+import ./adjustment { Condition, Feature, Sale }
 import ./ditto
 import ./fraction { Fraction, Positive }
 import ./names
+import ./signed { Signed }
 
 pub data Mistake { line: Int, message: Text }
 
@@ -18,8 +19,8 @@ pub fn extra_column(name: Str) -> Text? {
   if names.is_blank(name) or sale_columns.has(column) { none } else { column }
 }
 
-pub fn sales(text: Str, concession_column: Text? = none) -> List<Sale> {
-  var columns = copy sale_columns
+pub fn sales(text: Str, concession_column: Text? = none, features: [Feature] = []) -> List<Sale> {
+  var columns = sale_columns + features.map(feature => feature.name)
   if concession_column is some(column) { columns.push(column) }
 
   var found = List<Sale>(), ids = Set<Text>()
@@ -39,6 +40,10 @@ pub fn sales(text: Str, concession_column: Text? = none) -> List<Sale> {
     if concession_column is some(column) and row.figure(column) is some(concession) {
       if not concession.is_below(sale.price) { fail row.invalid(column, "below the price") }
       sale.concession = concession
+    }
+
+    for feature in features {
+      if row.figure(feature.name) is some(figure) { sale.figures[feature.name] = figure }
     }
 
     found.push(sale)
@@ -67,6 +72,31 @@ pub fn factors(text: Str) -> Map<Condition, Positive> {
     found[condition] = row.positive("factor")
   })
 
+  found
+}
+
+// Returns the features in name order.
+pub fn features(text: Str, concession_column: Text?) -> List<Feature> {
+  var found = List<Feature>(), listed = Set<Text>()
+  each_row(text, ["feature", "house", "rate"], row => {
+    name = extra_column(row.text("feature"))
+      else fail row.invalid("feature", "allowed, since its column has another use")
+    if name == concession_column {
+      fail row.invalid("feature", "allowed, since it's the concession column")
+    }
+
+    if not listed.add(name) { fail row.repeated("feature") }
+    found.push(Feature {
+      name,
+      quantity: row.quantity("house"),
+      rate: Signed.parse(row.text("rate"))
+        else fail row.invalid("rate", "a plain number, such as 85 or -1234.5"),
+      typed_quantity: row.cell("house"),
+      typed_rate: row.cell("rate"),
+    })
+  })
+
+  found.sort_by(feature => feature.name[..])
   found
 }
 

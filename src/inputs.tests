@@ -120,6 +120,7 @@ table File | lines: Str {
   sales    | "id,date,price,condition\na,2026-01-01,1,good\nb,2026-01-02,2,fair\nc,2026-01-03,3,poor"
   index    | "month,index\n2026-01,1\n2026-02,2\n2026-03,3"
   factors  | "condition,factor\ngood,1\nfair,2\npoor,3"
+  features | "feature,house,rate\nage,1,-1\narea,2,2\nlot,3,3"
 }
 
 type Grid = List<List<Text>>
@@ -143,6 +144,8 @@ fn File.read(self, text: Str) -> List<Text> {
       .map(sale => "{sale.id} {sale.date} {sale.price.to_fixed(2)} {sale.condition.name}")
     :index => index(text).map((month, level) => "{month} {level.to_fixed(2)}")
     :factors => factors(text).map((condition, factor) => "{condition.name} {factor.to_fixed(2)}")
+    :features => features(text, none)
+      .map(feature => "{feature.name} {feature.quantity.to_fixed(2)} {feature.rate.to_fixed(2)}")
   }
 }
 
@@ -239,7 +242,8 @@ test "other stray quotes that pair up are read as CSV reads them" {
 
 // One file's column is an unused one in another.
 const column_names = [
-  "id", "date", "price", "condition", "month", "index", "factor", "notes", "i d", "",
+  "id", "date", "price", "condition", "month", "index", "factor", "feature", "house", "rate",
+  "notes", "i d", "",
 ]
 
 test "added columns change nothing, unless one has a used column's name" (file: File, seed: u64) {
@@ -273,5 +277,40 @@ test "a concession is blank, or a plain number below the price" {
   for cell in ["-5", "-0", "$5", "3%", "1,0", "none"] {
     expect with_concession(cell)
       == "2: the seller paid \"{cell}\" isn't a plain number, such as 0 or 1234.5"
+  }
+}
+
+fn features_mistake(rows: Str) -> Text {
+  mistake_in(() => { _ = features("feature,house,rate\n{rows}", "seller paid") })
+}
+
+test "features come in name order, with their numbers as typed" {
+  found = features("Rate,feature,house\n-0, Lot  SIZE ,0\n 085.50 ,Étage,02.0\n-4,age,1\n", none)
+  expect found.map(feature => "{feature.name}|{feature.typed_quantity}|{feature.typed_rate}")
+    == ["age|1|-4", "lot size|0|-0", "étage|02.0|085.50"]
+}
+
+test "a malformed feature is reported with its line" {
+  expect features_mistake("area,-1,85")
+    == `2: the house "-1" isn't a plain number, such as 0 or 1234.5`
+  expect features_mistake("area,1,+85")
+    == `2: the rate "+85" isn't a plain number, such as 85 or -1234.5`
+  expect features_mistake(" ,1,85") == "2: the feature is blank"
+  expect features_mistake("area,,85") == "2: the house is blank"
+  expect features_mistake("area,1,") == "2: the rate is blank"
+}
+
+test "a feature needs a column of its own, however it's spelled" (seed: u64) {
+  var rng = random.new(seed)
+  for (name, ending) in [
+    ("id", "its column has another use"),
+    ("date", "its column has another use"),
+    ("price", "its column has another use"),
+    ("condition", "its column has another use"),
+    ("seller paid", "it's the concession column"),
+    ("lot size", "is listed twice"),
+  ] {
+    mistake = features_mistake("lot size,1,1\n\"{respelled(name, edit rng)}\",1,1")
+    expect mistake.starts_with("3: the feature ") and mistake.ends_with(ending)
   }
 }

@@ -3,7 +3,7 @@ import cli
 import io
 import system
 import time { Date }
-import ./adjustment { Condition, House, Market }
+import ./adjustment { Condition, Feature, House, Market }
 import ./inputs { Mistake }
 import ./recency
 import ./report
@@ -18,6 +18,7 @@ data Options {
   condition: Text,  // the house's condition, as the factors name it
   minimum: valuation.Minimum,  // the fewest sales that a value may rest on
   half_weight_age: recency.HalfWeightAge = 180,  // the age at which a sale counts half
+  features: cli.File?,  // CSV with the columns feature, house and rate
   concessions: Text?,  // the sales column that holds what the seller gave back
 }
 
@@ -81,13 +82,23 @@ fn run(options: Options) -> Outcome {
   claim if fails Failure(failure) { failure.outcome is :bad_input | :output_lost }
 
   concessions = concession_column(options)
-  sales = load(options.sales.path(), options.sales.text(), text => inputs.sales(text, concessions))
+  features: List<Feature> = if options.features is some(file) {
+    load(file.path(), file.text(), text => inputs.features(text, concessions))
+  } else {
+    []
+  }
+
+  sales = load(
+    options.sales.path(),
+    options.sales.text(),
+    text => inputs.sales(text, concessions, features),
+  )
   market = Market {
     index: load(options.index.path(), options.index.text(), inputs.index),
     factors: load(options.factors.path(), options.factors.text(), inputs.factors),
   }
 
-  house = House { valuation_date: options.date, condition: Condition(options.condition) }
+  house = House { valuation_date: options.date, condition: Condition(options.condition), features }
   policy = Policy { minimum: options.minimum, half_weight_age: options.half_weight_age }
   appraisal = valuation.appraise(sales, house, market, policy) catch obstacle {
     fail Failure {
@@ -96,7 +107,7 @@ fn run(options: Options) -> Outcome {
     }
   }
 
-  shows_grid = options.concessions is not none
+  shows_grid = options.features is not none or options.concessions is not none
   io.with_stdout(add => add(report.render(appraisal, house, policy, shows_grid))) catch e {
     fail Failure { outcome: :output_lost, message: "the output is incomplete: {e}" }
   }

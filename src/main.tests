@@ -452,3 +452,63 @@ test "the grid rounds an amount by its size, and gives zero no sign" with scenar
       """)
   })
 }
+
+fn write_features(rows: Str) { write_file("features.csv", "feature,house,rate\n{rows}") }
+
+const with_features = "--features features.csv"
+
+test "a bad figure or feature column stops the run" with scenarios {
+  with_tool(() => {
+    write_market("""
+      id,date,price,condition,area,lot,Lot
+      A,2026-06-01,300000,good,1800,1,1
+      B,2026-07-01,300000,good,1800 sq ft,1,1
+      """)
+    for (rows, message) in [
+      (
+        "area,1800,100",
+        `sales.csv, line 3: the area "1800 sq ft" isn't a plain number, such as 0 or 1234.5`,
+      ),
+      ("area,1800,100\ngarage,1,15000", "sales.csv, line 1: the header has no column named garage"),
+      ("lot,1,1", "sales.csv, line 1: two columns have the same name"),
+      ("area,1,1\nArea,2,2", `features.csv, line 3: the feature "Area" is listed twice`),
+    ] {
+      write_features(rows)
+      expect run_command("{usual} --minimum 1 {with_features}") == bad_input(message)
+    }
+
+    write_features("area,1800,100")
+    expect run_command("{usual} --minimum 1 {with_features} --concessions AREA") == bad_input(
+      `features.csv, line 2: the feature "area" isn't allowed, since it's the concession column`
+    )
+  })
+}
+
+test "a table with no rows is left out" with scenarios {
+  with_tool(() => {
+    write_market("id,date,price,condition,area\nA,2026-06-01,300000,good,\n")
+    write_features("Area,01800,-0.50")
+    expect run_command("{usual} --minimum 1 {with_features}") == printed(1, """
+      Valuation date: 2026-06-15
+      Condition: good
+      Sales kept: 0 of 1 (minimum 1)
+
+      No value: too few sales remain.
+
+      Feature  House   Rate
+      area     01800  -0.50
+
+      Excluded  Sold             Price  Why
+      A         2026-06-01  300,000.00  no figure for area
+      """)
+
+    write_features("")
+    expect run_command("{usual} --minimum 1 {with_features}").stdout
+      == run_command("{usual} --minimum 1").stdout + """
+
+        Grid  Concession  Market  Condition    Net  Gross
+        A           0.00    0.00       0.00  0.00%  0.00%
+
+        """
+  })
+}

@@ -2,7 +2,7 @@
 import big { Nat }
 import printf
 import unicode
-import ./adjustment { Comparable, House, Obstacle }
+import ./adjustment { Comparable, Feature, House, Obstacle }
 import ./fraction { Fraction }
 import ./grid { Grid }
 import ./quartiles
@@ -20,9 +20,10 @@ pub fn render(
   if not appraisal.kept.is_empty() {
     order = kept_order(appraisal.kept)
     sections.push(kept_table(appraisal, order, house))
-    if shows_grid { sections.push(grid_table(appraisal.kept, order)) }
+    if shows_grid { sections.push(grid_table(appraisal.kept, order, house)) }
   }
 
+  if not house.features.is_empty() { sections.push(feature_table(house.features)) }
   if not appraisal.excluded.is_empty() { sections.push(excluded_table(appraisal.excluded)) }
   sections.join("\n")
 }
@@ -32,6 +33,8 @@ pub fn describe(obstacle: Obstacle) -> Text {
     :after_valuation_date => "sold after the valuation date"
     :no_index(month) => "no index for {month}"
     :no_factor(condition) => "no factor for the condition \"{condition.name}\""
+    :no_figure(feature) => "no figure for {feature}"
+    :zero_or_less => "adjusts to zero or less"
   }
 }
 
@@ -95,10 +98,12 @@ fn add_weight_columns(edit rows: List<List<Text>>, estimate: Estimate, order: [I
   }
 }
 
-fn grid_table(kept: [Comparable], order: [Int]) -> Text {
-  var rows: List<List<Text>> = [["Grid", "Concession", "Market", "Condition", "Net", "Gross"]]
+fn grid_table(kept: [Comparable], order: [Int], house: House) -> Text {
+  var rows: List<List<Text>> = [["Grid", "Concession", "Market", "Condition"]]
+  for feature in house.features { rows[0].push(feature.name) }
+  rows[0].append(["Net", "Gross"])
   for at in order {
-    grid = Grid.of(kept[at])
+    grid = Grid.of(kept[at], house)
     var cells: List<Text> = [kept[at].sale.id]
     for amount in grid.amounts { cells.push(amount.to_fixed(2)) }
     cells.append(["{grid.net.to_fixed(2)}%", "{grid.gross.to_fixed(2)}%"])
@@ -108,6 +113,15 @@ fn grid_table(kept: [Comparable], order: [Int]) -> Text {
   var alignments: List<unicode.Align> = [:left]
   alignments.grow_to(rows[0].size, :right)
   unicode.format_table(rows, alignments)
+}
+
+fn feature_table(features: [Feature]) -> Text {
+  var rows: List<List<Text>> = [["Feature", "House", "Rate"]]
+  for feature in features {
+    rows.push([feature.name, feature.typed_quantity, feature.typed_rate])
+  }
+
+  unicode.format_table(rows, [:left, :right, :right])
 }
 
 fn excluded_table(excluded: [Exclusion]) -> Text {

@@ -1,7 +1,8 @@
 // Inputs that several modules' tests share.
 import time { Date }
-import ./adjustment { Condition, House, Market, Sale }
+import ./adjustment { Condition, Feature, House, Market, Sale }
 import ./fraction { Fraction }
+import ./signed { Signed }
 
 pub fn date(text: Str) -> Date { Date.parse(text) else panic("it's a date") }
 
@@ -11,6 +12,16 @@ pub fn house() -> House {
 
 pub fn sale(id: Str, sold: Str, price: u64, condition: Str = "good") -> Sale {
   Sale { id, date: date(sold), price: Fraction(price), condition: Condition(condition) }
+}
+
+pub fn feature(name: Str, quantity: u64, rate: Str) -> Feature {
+  Feature {
+    name,
+    quantity: Fraction(quantity),
+    rate: Signed.parse(rate) else panic("it's a number"),
+    typed_quantity: "{quantity}",
+    typed_rate: rate,
+  }
 }
 
 pub fn market() -> Market {
