@@ -1,6 +1,7 @@
 // Brings one sale's price to the valuation date, and to the house's condition and features.
 import time { Date, YearMonth }
 import ./fraction { Fraction, Positive, has_same_value, is_ratio }
+import ./grid { Grid }
 import ./names
 import ./signed { Signed }
 
@@ -41,6 +42,7 @@ pub type Obstacle =
   | no_factor(Condition)
   | no_figure(feature: Text)
   | zero_or_less
+  | over_limit(gross: Fraction, limit: Fraction)
 
 // The index level and the condition factor that a price stands at.
 pub data Basis { level: Positive, factor: Positive }
@@ -112,7 +114,7 @@ pub spec fn is_first_fault(obstacle: Obstacle, sale: Sale, house: House, market:
       and has_index
       and condition == sale.condition
       and not market.factors.has(condition)
-    :no_figure(_) | :zero_or_less =>
+    :no_figure(_) | :zero_or_less | :over_limit(_, _) =>
       not is_late and has_index and market.factors.has(sale.condition)
   }
 }
@@ -121,7 +123,8 @@ pub spec fn is_covered(house: House, market: Market) -> Bool {
   market.index.has(house.valuation_date.year_month()) and market.factors.has(house.condition)
 }
 
-pub fn adjust(sale: Sale, house: House, market: Market) -> Comparable {
+// `max_gross` is a percentage of the sale's price.
+pub fn adjust(sale: Sale, house: House, market: Market, max_gross: Positive? = none) -> Comparable {
   proved require is_covered(house, market)
   claim succeeds == can_adjust(sale, house, market)
   claim if succeeds {
@@ -142,7 +145,14 @@ pub fn adjust(sale: Sale, house: House, market: Market) -> Comparable {
   var price = sale.net_price().times(Signed(index_ratio)).times(Signed(condition_ratio))
   for feature in house.features { price = price.plus(feature.amount_for(sale)) }
   if not price.is_above_zero() { fail Obstacle.zero_or_less }
-  Comparable { sale, index_ratio, condition_ratio, price: price.size() }
+
+  comparable = Comparable { sale, index_ratio, condition_ratio, price: price.size() }
+  if max_gross is some(limit) {
+    gross = Grid.of(comparable, house).gross
+    if limit.is_below(gross) { fail Obstacle.over_limit(gross, limit) }
+  }
+
+  comparable
 }
 
 // A sale has only one adjusted price.

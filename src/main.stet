@@ -4,6 +4,7 @@ import io
 import system
 import time { Date }
 import ./adjustment { Condition, Feature, House, Market }
+import ./fraction { Fraction, Positive }
 import ./inputs { Mistake }
 import ./recency
 import ./report
@@ -20,13 +21,15 @@ data Options {
   half_weight_age: recency.HalfWeightAge = 180,  // the age at which a sale counts half
   features: cli.File?,  // CSV with the columns feature, house and rate
   concessions: Text?,  // the sales column that holds what the seller gave back
+  max_gross: Text?,  // exclude a sale whose gross adjustment is over this share of its price
 }
 
 Options is cli.Cli {
   date as "--date YYYY-MM-DD",
   condition as "--condition NAME",
   half_weight_age as "--half-weight-age DAYS",
-  concessions as "--concessions COLUMN"
+  concessions as "--concessions COLUMN",
+  max_gross as "--max-gross PERCENT"
 }
 
 table Outcome | exit_code: u8 {
@@ -50,6 +53,15 @@ fn concession_column(options: Options) -> Text? {
   inputs.extra_column(name) else fail Failure {
     outcome: :bad_input,
     message: "--concessions needs a column of its own, and can't use \"{name}\"",
+  }
+}
+
+fn gross_limit(options: Options) -> Positive? {
+  typed = try options.max_gross
+  if Fraction.parse(typed) is some(limit) and not limit.is_zero() { return limit }
+  fail Failure {
+    outcome: :bad_input,
+    message: "--max-gross \"{typed}\" isn't a plain number above zero, such as 25",
   }
 }
 
@@ -81,6 +93,7 @@ fn run(options: Options) -> Outcome {
   // Nothing that went wrong can pass for a value or a refusal.
   claim if fails Failure(failure) { failure.outcome is :bad_input | :output_lost }
 
+  max_gross = gross_limit(options)
   concessions = concession_column(options)
   features: List<Feature> = if options.features is some(file) {
     load(file.path(), file.text(), text => inputs.features(text, concessions))
@@ -99,7 +112,7 @@ fn run(options: Options) -> Outcome {
   }
 
   house = House { valuation_date: options.date, condition: Condition(options.condition), features }
-  policy = Policy { minimum: options.minimum, half_weight_age: options.half_weight_age }
+  policy = Policy { minimum: options.minimum, half_weight_age: options.half_weight_age, max_gross }
   appraisal = valuation.appraise(sales, house, market, policy) catch obstacle {
     fail Failure {
       outcome: :bad_input,
@@ -107,7 +120,7 @@ fn run(options: Options) -> Outcome {
     }
   }
 
-  shows_grid = options.features is not none or options.concessions is not none
+  shows_grid = options.features is not none or concessions is not none or max_gross is not none
   io.with_stdout(add => add(report.render(appraisal, house, policy, shows_grid))) catch e {
     fail Failure { outcome: :output_lost, message: "the output is incomplete: {e}" }
   }

@@ -35,6 +35,8 @@ pub fn describe(obstacle: Obstacle) -> Text {
     :no_factor(condition) => "no factor for the condition \"{condition.name}\""
     :no_figure(feature) => "no figure for {feature}"
     :zero_or_less => "adjusts to zero or less"
+    :over_limit(gross, limit) =>
+      "gross adjustment {gross.to_fixed(2)}% is over {limit.to_fixed(2)}%"
   }
 }
 

@@ -5,7 +5,7 @@ import time
 import ./adjustment {
   Comparable, House, Market, Obstacle, Sale, can_adjust, is_adjusted, is_covered, is_usable,
 }
-import ./fraction { Fraction, has_same_value }
+import ./fraction { Fraction, Positive, has_same_value }
 import ./matching { values_match }
 import ./outliers { Fence, is_fence_of, is_outside, is_same_fence }
 import ./quartiles { Point, Quartiles, are_quartiles }
@@ -13,7 +13,7 @@ import ./recency { Age, HalfWeightAge }
 import ./spread
 
 pub type Minimum = Int where it >= 1
-pub data Policy { minimum: Minimum, half_weight_age: HalfWeightAge }
+pub data Policy { minimum: Minimum, half_weight_age: HalfWeightAge, max_gross: Positive? = none }
 
 pub type Reason = cannot_adjust(Obstacle) | outlier(price: Fraction, fence: Fence)
 pub data Exclusion { sale: Sale, reason: Reason }
@@ -162,7 +162,7 @@ pub fn appraise(sales: [Sale], house: House, market: Market, policy: Policy) -> 
       times_listed(one, adjusted, excluded) == sales[..at].count(each => identical(each, one))
     }
 
-    comparable = adjustment.adjust(sale, house, market) catch obstacle {
+    comparable = adjustment.adjust(sale, house, market, policy.max_gross) catch obstacle {
       excluded.push(Exclusion { sale, reason: :cannot_adjust(obstacle) })
       continue
     }
