@@ -10,11 +10,14 @@ pub data Sale {
   date: Date,
   price: Positive,
   condition: Condition,
-  concession: Fraction = Fraction(0),    // what the seller gave back
+  concession: Fraction? = none,          // what the seller gave back
   figures: Map<Text, Fraction> = Map(),  // its quantity of each feature, unless that was blank
 }
 
-pub fn Sale.net_price(self) -> Signed { Signed(@price).minus(Signed(@concession)) }
+pub fn Sale.net_price(self) -> Signed {
+  price = Signed(@price)
+  if @concession is some(concession) { price.minus(Signed(concession)) } else { price }
+}
 
 // A condition's name, in a form that ignores case, spacing and invisible characters.
 pub type Condition { pub readonly name: Text }

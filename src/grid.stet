@@ -13,7 +13,7 @@ pub fn Grid.of(comparable: Comparable, house: House) -> Grid {
   at_market = net_price.times(Signed(comparable.index_ratio))
   at_condition = at_market.times(Signed(comparable.condition_ratio))
   var amounts: List<Signed> = [
-    Signed(sale.concession).negated(),
+    Signed(sale.concession else Fraction(0)).negated(),
     at_market.minus(net_price),
     at_condition.minus(at_market),
   ]

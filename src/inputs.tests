@@ -264,7 +264,7 @@ test "added columns change nothing, unless one has a used column's name" (file: 
 fn with_concession(cell: Str) -> Text {
   text = "id,date,price,condition,Seller  Paid\na,2026-01-01,300,good,\"{cell}\""
   found = sales(text, "seller paid") catch e { return "{e.line}: {e.message}" }
-  found[0].concession.to_fixed(3)
+  (found[0].concession else Fraction(0)).to_fixed(3)
 }
 
 test "a concession is blank, or a plain number below the price" {
