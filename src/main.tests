@@ -108,15 +108,31 @@ fn write_shuffled(path: Str, header: Str, take rows: List<Text>, edit rng: rando
   write_file(path, "{header}\n{rows.join("\n")}")
 }
 
-fn run_shuffled(rows: [model.Row], minimum: Int, edit rng: random.Rng) -> CommandResult {
-  lines = List.filled_by(
-    rows.size,
-    at => "s{at},{rows[at].sold.date},{rows[at].price.amount},{rows[at].kind.name}",
-  )
-  write_shuffled("sales.csv", "id,date,price,condition", lines, edit rng)
+fn figure_cell(units: Int?) -> Text { units.map(count => "{count}") else "" }
+
+fn run_shuffled(
+  rows: [model.Row],
+  options: model.Options,
+  minimum: Int,
+  edit rng: random.Rng,
+) -> CommandResult {
+  var lines = List<Text>()
+  for at, row in rows {
+    lines.push(
+      "s{at},{row.sold.date},{row.price.amount},{row.kind.name},"
+        + "{row.paid.cell},{figure_cell(row.wear.units)},{figure_cell(row.area.units)}"
+    )
+  }
+
+  write_shuffled("sales.csv", "id,date,price,condition,seller paid,wear,area", lines, edit rng)
   write_shuffled("index.csv", "month,index", model.index_rows, edit rng)
   write_shuffled("factors.csv", "condition,factor", model.factor_rows, edit rng)
-  run_command("{files} --date 2026-06-02 --condition good --half-weight-age 1 --minimum {minimum}")
+  write_shuffled("features.csv", "feature,house,rate", model.feature_rows, edit rng)
+  var command = "{files} --date 2026-06-02 --condition good --half-weight-age 1 --minimum {minimum}"
+  if options.features { command.add(" {with_features}") }
+  if options.concessions { command.add(" {seller_paid}") }
+  if options.limit is some(limit) { command.add(" --max-gross {limit.percent}") }
+  run_command(command)
 }
 
 // Returns the lines of the report's section that starts with `heading`.
@@ -137,16 +153,12 @@ fn table_rows(output: Str, heading: Str) -> List<Text> {
 
 type SmallMinimum = Int where 1 <= it <= 4
 
-test "the command agrees with a model, in any order of rows" (
-  rows: List<model.Row>,
-  minimum: SmallMinimum,
-  seed: u64,
-) with scenarios {
-  expected = model.answer(rows)
+fn compare_with_model(rows: [model.Row], options: model.Options, minimum: Int, seed: u64) {
+  expected = model.answer(rows, options)
   has_value = expected.kept.size >= minimum
   with_tool(() => {
     var rng = random.new(seed)
-    ran = run_shuffled(rows, minimum, edit rng)
+    ran = run_shuffled(rows, options, minimum, edit rng)
     expect ran.exit_code == if has_value { 0 } else { 1 }
     expect listed_sales(ran.stdout, "Kept") == expected.kept
     expect listed_sales(ran.stdout, "Excluded")
@@ -160,7 +172,44 @@ test "the command agrees with a model, in any order of rows" (
     expect ran.stdout.count("Warning") == section(ran.stdout, "Valuation").size - 3
     expect table_rows(ran.stdout, "Kept") == model.kept_lines(rows, expected, has_value)
     expect table_rows(ran.stdout, "Excluded") == model.excluded_lines(rows, expected)
-    expect run_shuffled(rows, minimum, edit rng) == ran
+    expect table_rows(ran.stdout, "Grid") == model.grid_lines(rows, expected, options)
+    expect table_rows(ran.stdout, "Feature").join(", ")
+      == if options.features { "area 10 15, wear 0 -1.50" } else { "" }
+    expect run_shuffled(rows, options, minimum, edit rng) == ran
+  })
+}
+
+test "the command agrees with a model, in any order of rows" (
+  rows: List<model.Row>,
+  minimum: SmallMinimum,
+  seed: u64,
+) with scenarios {
+  compare_with_model(rows, model.Options {}, minimum, seed)
+}
+
+test "it agrees with the model under any of the grid's options too" (
+  rows: List<model.Row>,
+  options: model.Options,
+  minimum: SmallMinimum,
+  seed: u64,
+) with scenarios {
+  compare_with_model(rows, options, minimum, seed)
+}
+
+test "features in which every sale matches the house only add two tables" (
+  rows: List<model.Row>,
+  minimum: SmallMinimum,
+  seed: u64,
+) with scenarios {
+  matching = rows.map(row => model.Row { ..row, area: :same, wear: :same })
+  with_tool(() => {
+    var rng = random.new(seed)
+    plain = run_shuffled(matching, model.Options {}, minimum, edit rng)
+    ran = run_shuffled(matching, model.Options { features: true }, minimum, edit rng)
+    expect ran.exit_code == plain.exit_code
+    for heading in ["Valuation", "Lower quartile", "No value", "Kept", "Excluded"] {
+      expect section(ran.stdout, heading) == section(plain.stdout, heading)
+    }
   })
 }
 

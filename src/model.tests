@@ -28,10 +28,44 @@ pub table Price | amount: Int {
   wild          | 900
 }
 
-pub data Row { sold: Sold, kind: Kind, price: Price }
+pub table Paid | cell: Str | amount: Int {
+  blank        | ""        | 0
+  zero         | "0"       | 0
+  little       | "15.0"    | 15
+  much         | "60"      | 60
+}
+
+// The house has 10, at 15 each.
+pub table Area | units: Int? {
+  same         | 10
+  smaller      | 9
+  larger       | 11
+  much_larger  | 14
+  huge         | 30
+  blank        | none
+}
+
+// The house has 0, at -1.50 each.
+pub table Wear | units: Int? {
+  same         | 0
+  slight       | 2
+  heavy        | 10
+  blank        | none
+}
+
+pub data Row { sold: Sold, kind: Kind, price: Price, paid: Paid, area: Area, wear: Wear }
+
+pub table Limit | percent: Int {
+  tight         | 5
+  usual         | 20
+  loose         | 100
+}
+
+pub data Options { features: Bool = false, concessions: Bool = false, limit: Limit? = none }
 
 pub const index_rows: List<Text> = ["2026-04,110", "2026-05,126.0", "2026-06,120"]
 pub const factor_rows: List<Text> = ["fair,0.9", "good,1.05"]
+pub const feature_rows: List<Text> = ["area,10,15", "wear,0,-1.50"]
 
 // Prices are counted in this many parts, so that every division below comes out even.
 const parts = 110 * 126 * 120 * 90 * 105 * 8
@@ -39,31 +73,57 @@ const parts = 110 * 126 * 120 * 90 * 105 * 8
 pub data Answer {
   kept: List<Int>,
   quartiles: List<Text>,
-  prices: Map<Int, Int> = Map(),     // of the sales that were kept, by row
-  outliers: Map<Int, Text> = Map(),  // the reason for each, by row
+  prices: Map<Int, Int> = Map(),    // of the sales that were kept, by row
+  reasons: Map<Int, Text> = Map(),  // for the others that have an index and a factor, by row
 }
 
-pub fn answer(rows: [Row]) -> Answer {
-  var adjusted = Map<Int, Int>()
+// Returns none if the sale lacks an index, a factor or a figure.
+fn amounts(row: Row, options: Options) -> List<Int>? {
+  (level, factor) = (try row.sold.level, try row.kind.hundredths)
+  concession = if options.concessions { row.paid.amount * parts } else { 0 }
+  left = row.price.amount * parts - concession
+  market = left / level * (120 - level)
+  var found: List<Int> = [-concession, market, (left + market) / factor * (105 - factor)]
+  if options.features {
+    (area, wear) = (try row.area.units, try row.wear.units)
+    found.append([(10 - area) * 15 * parts, (0 - wear) * -3 * parts / 2])
+  }
+
+  found
+}
+
+pub fn answer(rows: [Row], options: Options) -> Answer {
+  var adjusted = Map<Int, Int>(), reasons = Map<Int, Text>()
   for at, row in rows {
-    if row.sold.level is some(level) and row.kind.hundredths is some(factor) {
-      adjusted[at] = row.price.amount * parts / level * 120 / factor * 105
+    if row.sold.level is none or row.kind is :unlisted { continue }
+    found = amounts(row, options) else {
+      reasons[at] = if row.area is :blank { "no figure for area" } else { "no figure for wear" }
+      continue
+    }
+
+    price = row.price.amount * parts
+    gross = found.sum(amount => amount.abs())
+    if price + found.sum() <= 0 {
+      reasons[at] = "adjusts to zero or less"
+    } else if options.limit is some(limit) and 100 * gross > limit.percent * price {
+      reasons[at] = "gross adjustment {fixed(100 * gross, price, 2)}% is over {limit.percent}.00%"
+    } else {
+      adjusted[at] = price + found.sum()
     }
   }
 
-  if adjusted.is_empty() { return Answer { kept: [], quartiles: [] } }
+  if adjusted.is_empty() { return Answer { kept: [], quartiles: [], reasons } }
   median = quantile(adjusted.values(), 2)
   spread = quantile(adjusted.values().map(price => (price - median).abs()), 2)
-  var outliers = Map<Int, Text>()
   for at, price in adjusted {
     distance = (price - median).abs()
     if 2 * distance <= 9 * spread or 10 * distance <= median { continue }
     allowed = money(max(9 * spread / 2, median / 10))
     side = if price > median { "above" } else { "below" }
-    outliers[at] = "outlier: adjusts to {money(price)}, more than {allowed} {side} {money(median)}"
+    reasons[at] = "outlier: adjusts to {money(price)}, more than {allowed} {side} {money(median)}"
   }
 
-  adjusted.retain((at, _) => not outliers.has(at))
+  adjusted.retain((at, _) => not reasons.has(at))
 
   var copies = List<Int>()
   for at, price in adjusted { copies.grow_by(rows[at].sold.weight, price) }
@@ -71,7 +131,7 @@ pub fn answer(rows: [Row]) -> Answer {
     kept: adjusted.keys(),
     quartiles: [money(quantile(copies, 1)), money(quantile(copies, 2)), money(quantile(copies, 3))],
     prices: adjusted,
-    outliers,
+    reasons,
   }
 }
 
@@ -91,7 +151,7 @@ pub fn kept_lines(rows: [Row], found: Answer, has_value: Bool) -> List<Text> {
   total = found.kept.sum(at => rows[at].sold.weight)
   var lines = List<Text>(), running = 0
   for at in found.kept.sorted_by(at => (found.prices[at], "s{at}")) {
-    Row { sold, kind, price } = rows[at]
+    Row { sold, kind, price, .. } = rows[at]
     index_ratio = fixed(120, sold.level else panic("it was adjusted"), 4)
     condition_ratio = fixed(105, kind.hundredths else panic("it was adjusted"), 4)
     running += sold.weight
@@ -99,6 +159,21 @@ pub fn kept_lines(rows: [Row], found: Answer, has_value: Bool) -> List<Text> {
     working = "s{at} {sold.date} {sold.days} {price.amount}.00 {index_ratio} {condition_ratio} "
       + money(found.prices[at])
     lines.push(if has_value { working + shares } else { working })
+  }
+
+  lines
+}
+
+// The same for the grid.
+pub fn grid_lines(rows: [Row], found: Answer, options: Options) -> List<Text> {
+  var lines = List<Text>()
+  if not options.features and not options.concessions and options.limit is none { return lines }
+  for at in found.kept.sorted_by(at => (found.prices[at], "s{at}")) {
+    shown = amounts(rows[at], options) else panic("it was adjusted")
+    price = rows[at].price.amount * parts
+    cells = shown.map(amount => with_sign(amount, parts)).join(" ")
+    gross = fixed(100 * shown.sum(amount => amount.abs()), price, 2)
+    lines.push("s{at} {cells} {with_sign(100 * shown.sum(), price)}% {gross}%")
   }
 
   lines
@@ -113,7 +188,7 @@ pub fn excluded_lines(rows: [Row], found: Answer) -> List<Text> {
       :tomorrow => "sold after the valuation date"
       :in_march => "no index for 2026-03"
       _ if row.kind is :unlisted => `no factor for the condition "unlisted"`
-      else => found.outliers[at]
+      else => found.reasons[at]
     }
 
     lines.push("s{at} {row.sold.date} {row.price.amount}.00 {why}")
@@ -129,6 +204,11 @@ fn quantile(values: [Int], quarters: Int) -> Int {
 }
 
 fn money(price: Int) -> Text { fixed(price, parts, 2) }
+
+fn with_sign(top: Int, bottom: Int) -> Text {
+  sign = if 200 * top.abs() < bottom { "" } else if top < 0 { "-" } else { "+" }
+  "{sign}{fixed(top.abs(), bottom, 2)}"
+}
 
 fn fixed(top: Int, bottom: Int, places: Int) -> Text {
   scale = 10.pow(places)
