@@ -3,6 +3,7 @@
 part proofs/fraction
 
 import big { Nat, power }
+import ./rational { Rational }
 
 // It isn't kept in lowest terms, so compare values with `is_below`, and not `==`.
 pub type Fraction { pub readonly numerator: Nat, pub readonly denominator: Nat }
@@ -23,6 +24,8 @@ pub spec fn Fraction.bottom(self) -> Int {
 
   @denominator.value()
 }
+
+pub spec fn Fraction.value(self) -> Rational { Rational { top: @top(), bottom: @bottom() } }
 
 // `a - b`, times both denominators. Its sign says which is larger.
 pub spec fn difference(a: Fraction, b: Fraction) -> Int {
