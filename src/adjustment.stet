@@ -1,8 +1,11 @@
 // Brings one sale's price to the valuation date, and to the house's condition and features.
+part proofs/adjustment
+
 import time { Date, YearMonth }
-import ./fraction { Fraction, Positive, has_same_value, is_ratio }
+import ./fraction { Fraction, Positive, has_same_value }
 import ./grid { Grid }
 import ./names
+import ./rational { Rational, whole }
 import ./signed { Signed }
 
 pub data Sale {
@@ -14,7 +17,13 @@ pub data Sale {
   figures: Map<Text, Fraction> = Map(),  // its quantity of each feature, unless that was blank
 }
 
+pub spec fn Sale.given_back(self) -> Rational {
+  if @concession is some(concession) { concession.value() } else { whole(0) }
+}
+
 pub fn Sale.net_price(self) -> Signed {
+  claim result.value() == @price.value().minus(@given_back())
+
   price = Signed(@price)
   if @concession is some(concession) { price.minus(Signed(concession)) } else { price }
 }
@@ -57,7 +66,14 @@ pub data Comparable {
   price: Fraction,
 }
 
+pub spec fn has_figures(sale: Sale, features: [Feature]) -> Bool {
+  every feature in features { sale.figures.has(feature.name) }
+}
+
 pub fn Feature.amount_for(self, sale: Sale) -> Signed {
+  proved require sale.figures.has(@name)
+  claim result.value() == grid.feature_amount(self, sale)
+
   figure = sale.figures.get(@name) else panic("a sale that lacks a figure is excluded first")
   Signed(@quantity).minus(Signed(figure)).times(@rate)
 }
@@ -68,46 +84,93 @@ pub fn Market.basis(self, date: Date, condition: Condition) -> Basis {
   Basis { level, factor }
 }
 
-// Whether `price` is the sale's, times the house's index level over the sale's, times the house's
-// condition factor over the sale's.
-pub spec fn is_adjusted(price: Fraction, sale: Sale, house: House, market: Market) -> Bool {
-  level_now = market.index.get(house.valuation_date.year_month()) else return false
-  level_then = market.index.get(sale.date.year_month()) else return false
-  house_factor = market.factors.get(house.condition) else return false
-  sale_factor = market.factors.get(sale.condition) else return false
-  price.top() * sale.price.bottom() * level_now.bottom() * level_then.top() * house_factor.bottom()
-      * sale_factor.top()
-    == price.bottom() * sale.price.top() * level_now.top() * level_then.bottom()
-      * house_factor.top() * sale_factor.bottom()
+pub spec fn is_covered(house: House, market: Market) -> Bool {
+  market.index.has(house.valuation_date.year_month()) and market.factors.has(house.condition)
 }
 
-// Whether the ratios are the index change and the condition ratio, and multiply out to the price.
-spec fn has_true_working(comparable: Comparable, house: House, market: Market) -> Bool {
-  Comparable { sale, index_ratio, condition_ratio, price } = comparable
-  level_now = market.index.get(house.valuation_date.year_month()) else return false
-  level_then = market.index.get(sale.date.year_month()) else return false
-  house_factor = market.factors.get(house.condition) else return false
-  sale_factor = market.factors.get(sale.condition) else return false
-  is_ratio(index_ratio, level_now, level_then)
-    and is_ratio(condition_ratio, house_factor, sale_factor)
-    and price.top() * sale.price.bottom() * index_ratio.bottom() * condition_ratio.bottom()
-      == price.bottom() * sale.price.top() * index_ratio.top() * condition_ratio.top()
-}
-
-pub spec fn can_adjust(sale: Sale, house: House, market: Market) -> Bool {
+// Whether the sale was made in time, and the market has its month and its condition.
+pub spec fn has_basis(sale: Sale, house: House, market: Market) -> Bool {
   sale.date <= house.valuation_date
     and market.index.has(sale.date.year_month())
     and market.factors.has(sale.condition)
 }
 
-pub spec fn is_usable(comparable: Comparable, house: House, market: Market) -> Bool {
-  can_adjust(comparable.sale, house, market)
-    and is_adjusted(comparable.price, comparable.sale, house, market)
-    and has_true_working(comparable, house, market)
+// No claim is about a ratio that lacks one of its numbers.
+spec fn ratio(of_house: Positive?, of_sale: Positive?) -> Rational {
+  opaque
+  if of_house is some(now) and of_sale is some(then) {
+    now.value().over(then.value())
+  } else {
+    whole(0)
+  }
 }
 
-// Whether the sale has this fault, and none that comes earlier: its date, its month, its condition.
-pub spec fn is_first_fault(obstacle: Obstacle, sale: Sale, house: House, market: Market) -> Bool {
+pub spec fn index_change(sale: Sale, house: House, market: Market) -> Rational {
+  ratio(
+    market.index.get(house.valuation_date.year_month()),
+    market.index.get(sale.date.year_month()),
+  )
+}
+
+pub spec fn condition_change(sale: Sale, house: House, market: Market) -> Rational {
+  ratio(market.factors.get(house.condition), market.factors.get(sale.condition))
+}
+
+pub spec fn true_amounts(sale: Sale, house: House, market: Market) -> [Rational] {
+  grid.amounts_for(
+    sale,
+    index_change(sale, house, market),
+    condition_change(sale, house, market),
+    house.features,
+  )
+}
+
+pub spec fn true_price(sale: Sale, house: House, market: Market) -> Rational {
+  opaque
+  sale.price.value().plus(rational.sum(true_amounts(sale, house, market)))
+}
+
+pub spec fn true_gross(sale: Sale, house: House, market: Market) -> Rational {
+  opaque
+  grid.percent_of(grid.sum_of_sizes(true_amounts(sale, house, market)), sale.price)
+}
+
+// Whether `price` is the sale's, plus all of its amounts.
+pub spec fn is_adjusted(price: Fraction, sale: Sale, house: House, market: Market) -> Bool {
+  opaque
+  price.value().equals(true_price(sale, house, market))
+}
+
+pub spec fn can_adjust(sale: Sale, house: House, market: Market, max_gross: Positive?) -> Bool {
+  opaque
+  has_basis(sale, house, market)
+    and has_figures(sale, house.features)
+    and true_price(sale, house, market).top > 0
+    and if max_gross is some(limit) { not true_gross(sale, house, market).is_above(limit.value()) }
+}
+
+pub spec fn is_usable(
+  comparable: Comparable,
+  house: House,
+  market: Market,
+  max_gross: Positive?,
+) -> Bool {
+  Comparable { sale, index_ratio, condition_ratio, price } = comparable
+  can_adjust(sale, house, market, max_gross)
+    and is_adjusted(price, sale, house, market)
+    and index_ratio.value() == index_change(sale, house, market)
+    and condition_ratio.value() == condition_change(sale, house, market)
+}
+
+// Whether the sale has this fault, and none that comes earlier among Obstacle's cases.
+pub spec fn is_first_fault(
+  obstacle: Obstacle,
+  sale: Sale,
+  house: House,
+  market: Market,
+  max_gross: Positive?,
+) -> Bool {
+  opaque
   is_late = sale.date > house.valuation_date
   has_index = market.index.has(sale.date.year_month())
   match obstacle {
@@ -117,24 +180,29 @@ pub spec fn is_first_fault(obstacle: Obstacle, sale: Sale, house: House, market:
       and has_index
       and condition == sale.condition
       and not market.factors.has(condition)
-    :no_figure(_) | :zero_or_less | :over_limit(_, _) =>
-      not is_late and has_index and market.factors.has(sale.condition)
+    :no_figure(name) => has_basis(sale, house, market)
+      and house.features.find_where(feature => not sale.figures.has(feature.name)) is some(at)
+      and name == house.features[at].name
+    :zero_or_less => has_basis(sale, house, market)
+      and has_figures(sale, house.features)
+      and true_price(sale, house, market).top <= 0
+    :over_limit(gross, limit) => can_adjust(sale, house, market, none)
+      and gross.value() == true_gross(sale, house, market)
+      and max_gross is some(given)
+      and identical(limit, given)
+      and gross.value().is_above(limit.value())
   }
-}
-
-pub spec fn is_covered(house: House, market: Market) -> Bool {
-  market.index.has(house.valuation_date.year_month()) and market.factors.has(house.condition)
 }
 
 // `max_gross` is a percentage of the sale's price.
 pub fn adjust(sale: Sale, house: House, market: Market, max_gross: Positive? = none) -> Comparable {
   proved require is_covered(house, market)
-  claim succeeds == can_adjust(sale, house, market)
+  claim succeeds == can_adjust(sale, house, market, max_gross)
   claim if succeeds {
-    identical(result.sale, sale) and is_usable(result, house, market)
+    identical(result.sale, sale) and is_usable(result, house, market, max_gross)
   }
 
-  claim if fails Obstacle(obstacle) { is_first_fault(obstacle, sale, house, market) }
+  claim if fails Obstacle(obstacle) { is_first_fault(obstacle, sale, house, market, max_gross) }
 
   if sale.date > house.valuation_date { fail Obstacle.after_valuation_date }
   now = market.basis(house.valuation_date, house.condition)
@@ -145,17 +213,108 @@ pub fn adjust(sale: Sale, house: House, market: Market, max_gross: Positive? = n
 
   index_ratio = now.level.over(then.level)
   condition_ratio = now.factor.over(then.factor)
-  var price = sale.net_price().times(Signed(index_ratio)).times(Signed(condition_ratio))
-  for feature in house.features { price = price.plus(feature.amount_for(sale)) }
+  prove index_ratio.value() == index_change(sale, house, market)
+  prove condition_ratio.value() == condition_change(sale, house, market)
+  price = adjusted_price(sale, index_ratio, condition_ratio, house.features)
+  prove price.value().equals(true_price(sale, house, market))
+  proof rational.equals_share_a_sign(price.value(), true_price(sale, house, market))
   if not price.is_above_zero() { fail Obstacle.zero_or_less }
 
   comparable = Comparable { sale, index_ratio, condition_ratio, price: price.size() }
   if max_gross is some(limit) {
     gross = Grid.of(comparable, house).gross
+    prove gross.value() == true_gross(sale, house, market)
     if limit.is_below(gross) { fail Obstacle.over_limit(gross, limit) }
   }
 
   comparable
+}
+
+spec fn grid_total(
+  sale: Sale,
+  index_ratio: Rational,
+  condition_ratio: Rational,
+  features: [Feature],
+) -> Rational {
+  sale.price.value()
+    .plus(rational.sum(grid.amounts_for(sale, index_ratio, condition_ratio, features)))
+}
+
+// This scales the price directly, which is quicker than adding up the grid, and comes to the same.
+fn adjusted_price(
+  sale: Sale,
+  index_ratio: Fraction,
+  condition_ratio: Fraction,
+  features: [Feature],
+) -> Signed {
+  proved require has_figures(sale, features)
+  claim result.value()
+    .equals(grid_total(sale, index_ratio.value(), condition_ratio.value(), features))
+
+  var price = sale.net_price().times(Signed(index_ratio)).times(Signed(condition_ratio))
+  proof scaling_adds_up(sale, index_ratio.value(), condition_ratio.value(), features[..0])
+  for at, feature in features {
+    invariant price.value()
+      .equals(grid_total(sale, index_ratio.value(), condition_ratio.value(), features[..at]))
+
+    proof feature_adds_up(
+      price.value(),
+      sale,
+      index_ratio.value(),
+      condition_ratio.value(),
+      features,
+      at,
+    )
+    price = price.plus(feature.amount_for(sale))
+  }
+
+  price
+}
+
+pub spec fn matches(sale: Sale, features: [Feature]) -> Bool {
+  every feature in features {
+    sale.figures.get(feature.name) is some(figure) and has_same_value(figure, feature.quantity)
+  }
+}
+
+// Whether `price` is the sale's, times the house's index level over the sale's, times the house's
+// condition factor over the sale's.
+spec fn is_scaled(price: Fraction, sale: Sale, house: House, market: Market) -> Bool {
+  level_now = market.index.get(house.valuation_date.year_month()) else return false
+  level_then = market.index.get(sale.date.year_month()) else return false
+  house_factor = market.factors.get(house.condition) else return false
+  sale_factor = market.factors.get(sale.condition) else return false
+  price.top() * sale.price.bottom() * level_now.bottom() * level_then.top() * house_factor.bottom()
+      * sale_factor.top()
+    == price.bottom() * sale.price.top() * level_now.top() * level_then.bottom()
+      * house_factor.top() * sale_factor.bottom()
+}
+
+// With no concession and no limit, a sale that matches the house in every feature, if there are
+// any, is only scaled by the two ratios, and nothing but its date, month or condition can exclude
+// it.
+pub proof fn plain_sale_is_only_scaled(price: Fraction, sale: Sale, house: House, market: Market) {
+  require is_covered(house, market), sale.given_back().top == 0, matches(sale, house.features)
+  claim can_adjust(sale, house, market, none) == has_basis(sale, house, market)
+  claim if has_basis(sale, house, market) and is_adjusted(price, sale, house, market) {
+    is_scaled(price, sale, house, market)
+  }
+
+  if has_basis(sale, house, market) {
+    (index_ratio, condition_ratio) =
+      (index_change(sale, house, market), condition_change(sale, house, market))
+    scaled = scaled_price(sale, index_ratio, condition_ratio)
+    matches_add_nothing(sale, index_ratio, condition_ratio, house.features, house.features.size)
+    prove scaled.equals(true_price(sale, house, market))
+    prove index_ratio.top > 0 and condition_ratio.top > 0
+    prove scaled.top > 0
+    rational.equals_share_a_sign(scaled, true_price(sale, house, market))
+    if is_adjusted(price, sale, house, market) {
+      rational.equals_is_transitive(price.value(), true_price(sale, house, market), scaled)
+      zero_takes_nothing(price.value(), sale, index_ratio, condition_ratio)
+      ratios_multiply_out(price, sale, house, market)
+    }
+  }
 }
 
 // A sale has only one adjusted price.
@@ -163,18 +322,7 @@ pub proof fn price_is_unique(a: Fraction, b: Fraction, sale: Sale, house: House,
   require is_adjusted(a, sale, house, market), is_adjusted(b, sale, house, market)
   claim has_same_value(a, b)
 
-  if market.index.get(house.valuation_date.year_month()) is some(level_now)
-      and market.index.get(sale.date.year_month()) is some(level_then)
-      and market.factors.get(house.condition) is some(house_factor)
-      and market.factors.get(sale.condition) is some(sale_factor) {
-    top = sale.price.top() * level_now.top() * level_then.bottom() * house_factor.top()
-      * sale_factor.bottom()
-    bottom = sale.price.bottom() * level_now.bottom() * level_then.top() * house_factor.bottom()
-      * sale_factor.top()
-    prove level_then.top() > 0 and sale_factor.top() > 0
-    prove bottom > 0
-    fraction.compare_by_value(a, top, bottom, b, top, bottom)
-  }
+  rational.equals_is_transitive(a.value(), true_price(sale, house, market), b.value())
 }
 
 // Markets that differ only in the order of their rows give the same levels and factors.
@@ -187,4 +335,6 @@ pub proof fn lookups_match(sale: Sale, house: House, a: Market, b: Market) {
   claim identical(a.index.get(sale.date.year_month()), b.index.get(sale.date.year_month()))
   claim identical(a.factors.get(house.condition), b.factors.get(house.condition))
   claim identical(a.factors.get(sale.condition), b.factors.get(sale.condition))
+  claim true_price(sale, house, a) == true_price(sale, house, b)
+  claim true_gross(sale, house, a) == true_gross(sale, house, b)
 }

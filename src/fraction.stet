@@ -129,11 +129,6 @@ pub fn Fraction.times(self, other: Fraction) -> Fraction {
   }
 }
 
-// Whether `ratio` is `a / b`.
-pub spec fn is_ratio(ratio: Fraction, a: Fraction, b: Fraction) -> Bool {
-  ratio.top() * a.bottom() * b.top() == ratio.bottom() * a.top() * b.bottom()
-}
-
 pub fn Fraction.over(self, divisor: Positive) -> Fraction {
   claim result.top() == @top() * divisor.bottom() and result.bottom() == @bottom() * divisor.top()
 

@@ -25,10 +25,16 @@ pub data Estimate { points: List<Point>, quartiles: Quartiles, is_wide: Bool }
 // It has no estimate if too few sales were kept.
 pub data Appraisal { kept: List<Comparable>, excluded: List<Exclusion>, estimate: Estimate? }
 
-spec fn has_true_reason(exclusion: Exclusion, house: House, market: Market) -> Bool {
+spec fn has_true_reason(
+  exclusion: Exclusion,
+  house: House,
+  market: Market,
+  policy: Policy,
+) -> Bool {
   match exclusion.reason {
-    :cannot_adjust(obstacle) => adjustment.is_first_fault(obstacle, exclusion.sale, house, market)
-    :outlier(price, fence) => can_adjust(exclusion.sale, house, market)
+    :cannot_adjust(obstacle) =>
+      adjustment.is_first_fault(obstacle, exclusion.sale, house, market, policy.max_gross)
+    :outlier(price, fence) => can_adjust(exclusion.sale, house, market, policy.max_gross)
       and is_adjusted(price, exclusion.sale, house, market)
       and is_outside(fence, price)
   }
@@ -39,9 +45,17 @@ spec fn sales_of(comparables: [Comparable]) -> [Sale] { comparables.map(each => 
 spec fn prices_of(comparables: [Comparable]) -> [Fraction] { comparables.map(each => each.price) }
 
 // Whether `adjusted` has all the sales that can be adjusted, and no others.
-spec fn are_adjusted(adjusted: [Comparable], sales: [Sale], house: House, market: Market) -> Bool {
-  identical(sales_of(adjusted), sales.filter(sale => can_adjust(sale, house, market)))
-    and every each in adjusted { is_usable(each, house, market) }
+spec fn are_adjusted(
+  adjusted: [Comparable],
+  sales: [Sale],
+  house: House,
+  market: Market,
+  policy: Policy,
+) -> Bool {
+  identical(
+    sales_of(adjusted),
+    sales.filter(sale => can_adjust(sale, house, market, policy.max_gross)),
+  ) and every each in adjusted { is_usable(each, house, market, policy.max_gross) }
 }
 
 // Whether the sales inside this fence are the ones that were kept, and every outlier names it.
@@ -129,23 +143,23 @@ pub fn appraise(sales: [Sale], house: House, market: Market, policy: Policy) -> 
   }
 
   claim if succeeds {
-    every kept in result.kept { is_usable(kept, house, market) }
+    every kept in result.kept { is_usable(kept, house, market, policy.max_gross) }
   }
 
   claim if succeeds {
-    every each in result.excluded { has_true_reason(each, house, market) }
+    every each in result.excluded { has_true_reason(each, house, market, policy) }
   }
 
   claim if succeeds {
     any adjusted: List<Comparable> {
-      are_adjusted(adjusted, sales, house, market)
+      are_adjusted(adjusted, sales, house, market, policy)
         and is_screened(adjusted, result.kept, result.excluded)
     }
   }
 
   // At least half of the sales that can be adjusted are kept.
   claim if succeeds {
-    2 * result.kept.size >= sales.count(sale => can_adjust(sale, house, market))
+    2 * result.kept.size >= sales.count(sale => can_adjust(sale, house, market, policy.max_gross))
   }
 
   claim if succeeds and result.estimate is some(found) {
@@ -156,7 +170,7 @@ pub fn appraise(sales: [Sale], house: House, market: Market, policy: Policy) -> 
 
   var adjusted = List<Comparable>(), excluded = List<Exclusion>()
   for at, sale in sales {
-    invariant are_adjusted(adjusted, sales[..at], house, market)
+    invariant are_adjusted(adjusted, sales[..at], house, market, policy)
     invariant every each in excluded { each.reason is :cannot_adjust(_) }
     invariant every one: Sale {
       times_listed(one, adjusted, excluded) == sales[..at].count(each => identical(each, one))
@@ -246,6 +260,10 @@ spec fn are_same_comparables(a: [Comparable], b: [Comparable]) -> Bool {
 
 spec fn is_same_reason(a: Reason, b: Reason) -> Bool {
   match a {
+    :cannot_adjust(:over_limit(gross, limit)) => b
+        is :cannot_adjust(:over_limit(other_gross, other_limit))
+      and has_same_value(gross, other_gross)
+      and identical(limit, other_limit)
     :cannot_adjust(_) => identical(a, b)
     :outlier(price, fence) => b is :outlier(other_price, other_fence)
       and has_same_value(price, other_price)

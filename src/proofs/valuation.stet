@@ -14,9 +14,9 @@ spec fn follows_method(
       times_listed(sale, kept, excluded) == sales.count(each => identical(each, sale))
     })
     and (every each in kept { each.sale.date <= house.valuation_date })
-    and (every each in excluded { has_true_reason(each, house, market) })
+    and (every each in excluded { has_true_reason(each, house, market, policy) })
     and (any adjusted: List<Comparable> {
-      are_adjusted(adjusted, sales, house, market) and is_screened(adjusted, kept, excluded)
+      are_adjusted(adjusted, sales, house, market, policy) and is_screened(adjusted, kept, excluded)
     })
     and if estimate is some(found) { is_estimate_of(found, kept, house, policy) }
 }
@@ -32,21 +32,28 @@ proof fn market_order_is_ignored(
   require reordered == market, follows_method(appraisal, sales, house, market, policy)
   claim follows_method(appraisal, sales, house, reordered, policy)
 
-  prove every each in appraisal.excluded { has_true_reason(each, house, reordered) } by {
+  prove every each in appraisal.excluded { has_true_reason(each, house, reordered, policy) } by {
     adjustment.lookups_match(each.sale, house, market, reordered)
   }
 
+  prove every sale in sales {
+    can_adjust(sale, house, market, policy.max_gross)
+      == can_adjust(sale, house, reordered, policy.max_gross)
+  } by {
+    adjustment.lookups_match(sale, house, market, reordered)
+  }
+
+  filter_same(
+    sales,
+    sale => can_adjust(sale, house, market, policy.max_gross),
+    sale => can_adjust(sale, house, reordered, policy.max_gross),
+  )
   prove every adjusted: List<Comparable> {
-    if are_adjusted(adjusted, sales, house, market) {
-      are_adjusted(adjusted, sales, house, reordered)
+    if are_adjusted(adjusted, sales, house, market, policy) {
+      are_adjusted(adjusted, sales, house, reordered, policy)
     }
   } by {
-    filter_same(
-      sales,
-      sale => can_adjust(sale, house, market),
-      sale => can_adjust(sale, house, reordered),
-    )
-    prove every each in adjusted { is_usable(each, house, reordered) } by {
+    prove every each in adjusted { is_usable(each, house, reordered, policy.max_gross) } by {
       adjustment.lookups_match(each.sale, house, market, reordered)
     }
   }
@@ -68,15 +75,15 @@ proof fn answers_match(
 
   prove every a_adjusted: List<Comparable> {
     every b_adjusted: List<Comparable> {
-      if are_adjusted(a_adjusted, a_sales, house, market)
+      if are_adjusted(a_adjusted, a_sales, house, market, policy)
           and is_screened(a_adjusted, a.kept, a.excluded)
-          and are_adjusted(b_adjusted, b_sales, house, market)
+          and are_adjusted(b_adjusted, b_sales, house, market, policy)
           and is_screened(b_adjusted, b.kept, b.excluded) {
         are_screened_alike(a, b)
       }
     }
   } by {
-    adjustments_match(a_adjusted, a_sales, b_adjusted, b_sales, house, market)
+    adjustments_match(a_adjusted, a_sales, b_adjusted, b_sales, house, market, policy)
     screenings_match(a, a_adjusted, b, b_adjusted)
   }
 
@@ -93,11 +100,15 @@ proof fn adjustments_match(
   b_sales: [Sale],
   house: House,
   market: Market,
+  policy: Policy,
 ) {
   require is_permutation(a_sales, b_sales)
-  require are_adjusted(a, a_sales, house, market), are_adjusted(b, b_sales, house, market)
+  require are_adjusted(a, a_sales, house, market, policy),
+    are_adjusted(b, b_sales, house, market, policy)
   claim are_same_comparables(a, b)
 
+  permutation_filter(a_sales, b_sales, sale => can_adjust(sale, house, market, policy.max_gross))
+  prove is_permutation(sales_of(a), sales_of(b))
   prove every i in 0..a.size {
     every j in 0..b.size {
       if identical(a[i].sale, b[j].sale) { has_same_value(a[i].price, b[j].price) }
