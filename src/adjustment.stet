@@ -304,8 +304,7 @@ pub proof fn plain_sale_is_only_scaled(price: Fraction, sale: Sale, house: House
     (index_ratio, condition_ratio) =
       (index_change(sale, house, market), condition_change(sale, house, market))
     scaled = scaled_price(sale, index_ratio, condition_ratio)
-    matches_add_nothing(sale, index_ratio, condition_ratio, house.features, house.features.size)
-    prove scaled.equals(true_price(sale, house, market))
+    matching_sale_is_scaled(sale, house, market)
     prove index_ratio.top > 0 and condition_ratio.top > 0
     prove scaled.top > 0
     rational.equals_share_a_sign(scaled, true_price(sale, house, market))
@@ -314,6 +313,45 @@ pub proof fn plain_sale_is_only_scaled(price: Fraction, sale: Sale, house: House
       zero_takes_nothing(price.value(), sale, index_ratio, condition_ratio)
       ratios_multiply_out(price, sale, house, market)
     }
+  }
+}
+
+pub spec fn is_without_features(bare: House, house: House) -> Bool {
+  bare.valuation_date == house.valuation_date
+    and identical(bare.condition, house.condition)
+    and bare.features.size == 0
+}
+
+// With no limit, features that a sale matches change neither its price nor why it's excluded.
+pub proof fn matching_sale_fares_alike(sale: Sale, house: House, bare: House, market: Market) {
+  require is_without_features(bare, house), matches(sale, house.features)
+  claim can_adjust(sale, house, market, none) == can_adjust(sale, bare, market, none)
+  claim index_change(sale, house, market) == index_change(sale, bare, market)
+  claim condition_change(sale, house, market) == condition_change(sale, bare, market)
+  claim every price: Fraction {
+    if is_adjusted(price, sale, house, market) { is_adjusted(price, sale, bare, market) }
+  }
+
+  claim every obstacle: Obstacle {
+    if is_first_fault(obstacle, sale, house, market, none) {
+      is_first_fault(obstacle, sale, bare, market, none)
+    }
+  }
+
+  (with_features, without) = (true_price(sale, house, market), true_price(sale, bare, market))
+  prove has_figures(sale, house.features)
+  matching_sale_is_scaled(sale, house, market)
+  matching_sale_is_scaled(sale, bare, market)
+  rational.equals_is_transitive(
+    with_features,
+    scaled_price(sale, index_change(sale, house, market), condition_change(sale, house, market)),
+    without,
+  )
+  rational.equals_share_a_sign(with_features, without)
+  prove every price: Fraction {
+    if is_adjusted(price, sale, house, market) { is_adjusted(price, sale, bare, market) }
+  } by {
+    rational.equals_is_transitive(price.value(), with_features, without)
   }
 }
 

@@ -1,5 +1,5 @@
 // The adjustment grid: the amounts that lead from a sale's price to its adjusted price.
-import ./adjustment { Comparable, Feature, House, Sale }
+import ./adjustment { Comparable, Feature, House, Market, Sale }
 import ./fraction { Fraction, Positive }
 import ./rational { Rational, whole }
 import ./signed { Signed }
@@ -70,4 +70,25 @@ pub fn Grid.of(comparable: Comparable, house: House) -> Grid {
     gross: signed.sum(sizes).times(to_percent).size(),
     amounts,
   }
+}
+
+// What an appraiser can count on in the grid of any sale that's kept.
+pub proof fn kept_sale_is_sound(
+  kept: Comparable,
+  house: House,
+  market: Market,
+  max_gross: Positive?,
+) {
+  require adjustment.is_usable(kept, house, market, max_gross)
+  claim every feature in house.features { kept.sale.figures.has(feature.name) }
+  claim not kept.price.is_zero()
+
+  spec shown = Grid.of(kept, house)
+  claim signed.values(shown.amounts) == adjustment.true_amounts(kept.sale, house, market)
+  claim kept.price.value()
+    .equals(kept.sale.price.value().plus(rational.sum(signed.values(shown.amounts))))
+  claim if max_gross is some(limit) { not limit.is_below(shown.gross) }
+
+  prove adjustment.has_figures(kept.sale, house.features)
+  rational.equals_share_a_sign(kept.price.value(), adjustment.true_price(kept.sale, house, market))
 }

@@ -57,6 +57,13 @@ fn concession_column(options: Options) -> Text? {
 }
 
 fn gross_limit(options: Options) -> Positive? {
+  claim if succeeds {
+    (result is none) == (options.max_gross is none)
+      and if result is some(limit) and options.max_gross is some(typed) {
+        fraction.is_written_as(limit, typed)
+      }
+  }
+
   typed = try options.max_gross
   if Fraction.parse(typed) is some(limit) and not limit.is_zero() { return limit }
   fail Failure {
@@ -79,6 +86,16 @@ fn run(options: Options) -> Outcome {
       and (last inputs.index returned index and identical(market.index, index))
       and (last inputs.factors returned factors and identical(market.factors, factors))
       and (last Condition.new(options.condition) returned named and house.condition == named)
+  }
+
+  // It's held to the user's limit, and to every feature that was read.
+  claim before valuation.appraise(_, house, _, policy) {
+    (last gross_limit(options) returned limit and identical(policy.max_gross, limit))
+      and if options.features is none {
+        house.features.is_empty()
+      } else {
+        last inputs.features returned listed and identical(house.features, listed)
+      }
   }
 
   claim before report.render(shown, _, _, _) {

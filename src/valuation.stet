@@ -317,3 +317,25 @@ pub proof fn order_is_ignored(
     answers_match(a, sales, b, reordered_sales, house, market, policy)
   }
 }
+
+// Features in which every sale matches the house change nothing, whatever their rates.
+pub proof fn matching_features_are_ignored(
+  sales: [Sale],
+  house: House,
+  market: Market,
+  policy: Policy,
+) {
+  require policy.max_gross is none, every sale in sales { adjustment.matches(sale, house.features) }
+
+  spec bare = House { ..house, features: [] }
+  claim if appraise(sales, house, market, policy) returns a
+      and appraise(sales, bare, market, policy) returns b {
+    is_same_answer(a, b)
+  }
+
+  if appraise(sales, house, market, policy) returns a
+      and appraise(sales, bare, market, policy) returns b {
+    method_holds_without_features(a, sales, house, bare, market, policy)
+    answers_match(a, sales, b, sales, bare, market, policy)
+  }
+}

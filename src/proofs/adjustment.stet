@@ -79,6 +79,16 @@ proof fn matches_add_nothing(
   }
 }
 
+proof fn matching_sale_is_scaled(sale: Sale, house: House, market: Market) {
+  require matches(sale, house.features)
+
+  spec index_ratio = index_change(sale, house, market)
+  spec condition_ratio = condition_change(sale, house, market)
+  claim scaled_price(sale, index_ratio, condition_ratio).equals(true_price(sale, house, market))
+
+  matches_add_nothing(sale, index_ratio, condition_ratio, house.features, house.features.size)
+}
+
 proof fn zero_takes_nothing(
   price: Rational,
   sale: Sale,

@@ -59,6 +59,50 @@ proof fn market_order_is_ignored(
   }
 }
 
+proof fn method_holds_without_features(
+  appraisal: Appraisal,
+  sales: [Sale],
+  house: House,
+  bare: House,
+  market: Market,
+  policy: Policy,
+) {
+  require adjustment.is_without_features(bare, house), policy.max_gross is none
+  require every sale in sales { adjustment.matches(sale, house.features) }
+  require follows_method(appraisal, sales, house, market, policy)
+  claim follows_method(appraisal, sales, bare, market, policy)
+
+  prove every each in appraisal.excluded { has_true_reason(each, bare, market, policy) } by {
+    prove times_listed(each.sale, appraisal.kept, appraisal.excluded) > 0
+    prove adjustment.matches(each.sale, house.features)
+    adjustment.matching_sale_fares_alike(each.sale, house, bare, market)
+  }
+
+  prove every sale in sales {
+    can_adjust(sale, house, market, policy.max_gross)
+      == can_adjust(sale, bare, market, policy.max_gross)
+  } by {
+    adjustment.matching_sale_fares_alike(sale, house, bare, market)
+  }
+
+  filter_same(
+    sales,
+    sale => can_adjust(sale, house, market, policy.max_gross),
+    sale => can_adjust(sale, bare, market, policy.max_gross),
+  )
+  prove every adjusted: List<Comparable> {
+    if are_adjusted(adjusted, sales, house, market, policy) {
+      are_adjusted(adjusted, sales, bare, market, policy)
+    }
+  } by {
+    prove every sale in sales_of(adjusted) { adjustment.matches(sale, house.features) }
+    prove every each in adjusted { is_usable(each, bare, market, policy.max_gross) } by {
+      prove adjustment.matches(each.sale, house.features)
+      adjustment.matching_sale_fares_alike(each.sale, house, bare, market)
+    }
+  }
+}
+
 proof fn answers_match(
   a: Appraisal,
   a_sales: [Sale],
