@@ -1,8 +1,9 @@
 # comps
 
-Estimates a house's value range from comparable sales. It adjusts each price for the market and for
-condition, removes outliers, and reports quartiles in which newer sales count more. If too few sales
-remain, it gives no value, and shows which were excluded and why.
+Estimates a house's value range from comparable sales. It adjusts each price for the market, for
+condition and, if you ask, for concessions and features. Then it removes outliers, and reports
+quartiles in which newer sales count more. If too few sales remain, it gives no value, and shows which
+were excluded and why.
 
 ## Running it
 
@@ -42,6 +43,69 @@ prints
 | 2 | An option or a file is wrong, or the house's own month or condition isn't in the files. |
 | 3 | The report couldn't be written. |
 
+## The adjustment grid
+
+Three more options work alone or together. With any of them, the report shows each kept sale's amounts.
+
+| Option | Meaning |
+|-|-|
+| `--features PATH` | A file of features. Its row `area,1850,85` says that your house has 1850, that each unit is worth 85 today, and that the sales file has a column `area`. |
+| `--concessions COLUMN` | The sales column that holds what the seller gave back. Zero or blank means none. |
+| `--max-gross PERCENT` | Excludes a sale whose gross adjustment is over this, such as 25. |
+
+The example's sales have such columns, so
+
+    tmp/main --sales example/sales.csv --index example/index.csv --factors example/factors.csv \
+      --date 2026-12-15 --condition good --minimum 3 \
+      --features example/features.csv --concessions "seller paid" --max-gross 25
+
+prints
+
+    Valuation date: 2026-12-15
+    Condition: good
+    Sales kept: 4 of 7 (minimum 3)
+
+    Lower quartile  418,600.37
+    Median          418,852.53
+    Upper quartile  418,852.53
+
+    Kept           Sold        Days       Price  x Index  x Condition    Adjusted  Weight  Running
+    230 Cedar Ave  2026-08-14   123  441,000.00   1.0207       0.9375  405,395.60  20.70%   20.70%
+    5 Elm Rd       2026-09-25    81  418,000.00   1.0177       1.0000  418,600.37  24.03%   44.72%
+    14 Alder St    2026-11-20    25  412,000.00   1.0063       1.0000  418,852.53  30.59%   75.31%
+    9 Birch Ln     2026-10-02    74  389,500.00   1.0102       1.0500  423,449.96  24.69%  100.00%
+
+    Grid           Concession     Market   Condition        area      baths     garage     Net   Gross
+    230 Cedar Ave        0.00  +9,128.63  -28,133.04  -13,600.00  -3,000.00       0.00  -8.07%  12.21%
+    5 Elm Rd        -2,500.00  +7,350.37        0.00   -4,250.00       0.00       0.00  +0.14%   3.37%
+    14 Alder St          0.00  +2,602.53        0.00   +4,250.00       0.00       0.00  +1.66%   1.66%
+    9 Birch Ln      -6,000.00  +3,928.54  +19,371.43   +7,650.00       0.00  +9,000.00  +8.72%  11.80%
+
+    Feature  House  Rate
+    area      1850    85
+    baths        2  6000
+    garage       2  9000
+
+    Excluded       Sold             Price  Why
+    3 Grove Pl     2026-12-22  425,000.00  sold after the valuation date
+    71 Dogwood Ct  2026-07-09  352,000.00  gross adjustment 37.17% is over 25.00%
+    88 Fir Way     2026-10-30  245,000.00  no figure for area
+
+Take 9 Birch Ln, which sold for 389,500 and has an area of 1760, two baths and one garage space.
+
+| Step | Working | Amount |
+|-|-|-:|
+| Concession | the seller gave back 6,000, which leaves 383,500 | -6,000.00 |
+| Market | 383,500 × 207.1 / 205.0 is 387,428.54 | +3,928.54 |
+| Condition | that × 1.05 / 1.00 is 406,799.96 | +19,371.43 |
+| area | (1850 − 1760) × 85 | +7,650.00 |
+| baths | (2 − 2) × 6,000 | 0.00 |
+| garage | (2 − 1) × 9,000 | +9,000.00 |
+
+The amounts come to +33,949.96, so it adjusts to 423,449.96. `Net` is that sum, and `Gross` is the sum
+of their sizes, 45,949.96, each as a percentage of the full 389,500. Every amount is rounded on its
+own, so the printed ones may not add up to the cent, as here.
+
 ## The files
 
 Each is UTF-8 CSV with a header. Rows and columns may be in any order, and other columns are ignored,
@@ -52,16 +116,23 @@ even if they share a name. A column that's used can't be there twice.
 | `--sales` | `id` (such as an address), `date` (2026-11-20), `price`, `condition` |
 | `--index` | `month` (2026-11), `index` |
 | `--factors` | `condition`, `factor` (higher is better) |
+| `--features` | `feature`, `house`, `rate` |
+
+The sales file also needs a column for each feature, and the one that `--concessions` names. None of
+those can be `id`, `date`, `price` or `condition`, and a feature can't be the concession column.
 
 Numbers are plain decimals above zero, of any length, such as 412000 or 1.05, with no currency sign
-or commas. A malformed row, or an id, month or condition that's listed twice, stops the run with its
-file and line. Only the id says whether two rows are one sale, so "1 Elm St" and "1 Elm Street" both
-count, even with the same date and price. A file needs no final line break, so a number that's cut
-short is read as it stands.
+or commas. A quantity, a rate or a concession may also be zero, and a rate may have a leading minus.
+A concession has to be below its price. A malformed row, even of a sale that would be excluded, or an
+id, month, condition or feature that's listed twice, stops the run with its file and line.
+
+Only the id says whether two rows are one sale, so "1 Elm St" and "1 Elm Street" both count, even
+with the same date and price. A file needs no final line break, so a number that's cut short is read
+as it stands.
 
 A quoted cell may run over several lines. But a lone `"` that's typed as a ditto mark opens such a
 cell too, and would swallow a row. So a cell is refused if it isn't blank, holds a line break, and
-begins, after any spaces, with a comma or a line break. That goes for every column of all three
+begins, after any spaces, with a comma or a line break. That goes for every column of all the
 files, headers included. A blank cell with a line break is refused only if the row's cells that
 begin with a comma hold enough commas for a whole row, which is how ditto marks at the end of one
 line and the start of the next can hide a sale. Other stray quotes that pair up are read as CSV reads
@@ -69,9 +140,17 @@ them, so `"big` in one row and `6 ft"` in the next make one cell of all that's b
 
 ## The method
 
-1. **Adjust.** A price is multiplied by the valuation month's index over the sale month's, and by the
-   house's factor over the sale's. A sale is excluded and listed if it's after the valuation date,
-   or if its month or its condition isn't in the files.
+1. **Adjust.** The adjusted price is the price plus these amounts:
+   - Concession: taken off the price.
+   - Market: the change from multiplying what's left by the valuation month's index over the sale
+     month's.
+   - Condition: the change from multiplying that by the house's factor over the sale's.
+   - Each feature: (the house's quantity − the sale's) × the rate, unscaled.
+
+   A sale is excluded and listed for the first of these, and plays no part in the later steps: it's
+   after the valuation date; its month isn't in the files; its condition isn't; a feature's cell is
+   blank, where the first by name is given; it adjusts to zero or less; or its exact gross adjustment
+   is over `--max-gross`. Exactly the limit passes.
 2. **Remove outliers.** Take the plain median of the adjusted prices, and the median of their
    distances from it. A price is an outlier if it's further from the median than both 4.5 times that
    distance (about three standard deviations) and 10% of the median. The test runs once and ignores
@@ -91,21 +170,29 @@ them, so `"big` in one row and `6 ft"` in the next make one cell of all that's b
        Warning: the highest adjusted price kept is more than twice the lowest.
 
 All of this is done in exact fractions. Numbers are rounded only to be printed, with a half going up,
-so a running share that's shown as 50.00% may be just off the boundary.
+so a running share that's shown as 50.00% may be just off the boundary, and a gross that's shown as
+25.00% may be over a limit of 25. An amount or a net is rounded by its size and then gets its sign,
+unless it has rounded to zero.
 
 ## What's proved and what's tested
 
 Proved, for every calculation that finishes, from the rows as they were read:
-- The calculation gets every row that was read, and the date, condition, minimum and half-weight age
-  in your options.
+- The calculation gets every row that was read, and the date, condition, minimum, half-weight age and
+  gross limit in your options.
 - There's a value exactly when at least the minimum number of sales were kept.
-- Every sale is either kept or excluded, once. A sale is excluded for its date, month or condition
-  exactly when it has such a fault, and the first of those is given as its reason.
+- Every sale is either kept or excluded, once. A sale is excluded in step 1 exactly when it has one
+  of those six faults, and the first is given as its reason. So no kept sale lacks a figure, adjusts
+  to zero or less, or is over the gross limit.
 - Each adjusted price is exactly what step 1 says. A kept sale's index and condition ratios are the
-  true ones, and before rounding they multiply out to its adjusted price.
-- There's one outlier fence, which stands where step 2 says for all of the adjusted prices. The kept
+  true ones. Each amount in its grid is the one in step 1, and before rounding, its price and those
+  amounts add up to exactly its adjusted price. Net and gross are their sum and the sum of their
+  sizes, as percentages of the full price.
+- With no gross limit, features in which every sale matches the house change neither the value nor
+  which sales are kept. If such a sale has no concession, its adjusted price is just its price times
+  the two ratios.
+- There's one outlier fence, which stands where step 2 says for the sales that passed step 1. The kept
   sales are exactly those inside it or on it, and every outlier gives it as its reason. It keeps at
-  least half of the sales that could be adjusted.
+  least half of them.
 - The weights are in exactly the ratios of step 4, for the sales' ages in calendar days. A newer sale
   always weighs more than an older one, and two of one day weigh the same.
 - The quartiles are those of step 5 for the kept prices and their weights, midpoints included. They're
@@ -115,7 +202,8 @@ Proved, for every calculation that finishes, from the rows as they were read:
   prices, why the others are excluded, whether there's a value, the quartiles, or that mark.
 
 Proved of a single number:
-- Text is read as a number exactly when it's a plain decimal, and then with its exact value.
+- Text is read as a number exactly when it's a plain decimal, and then with its exact value. The
+  same goes for a rate, with its minus.
 - A fraction is printed as the nearest number with that many places, with a half going up. Equal
   values print alike, and rounding never puts two values in the opposite order.
 
@@ -124,12 +212,17 @@ the quartiles rest on that check. All of the proofs rely on the claims of Stet's
 
 Only tested:
 - Reading the options and the CSV files: which cell goes where, dates, matching names without regard
-  to case, spacing or invisible characters, and refusing ditto marks, a zero or a repeated id, month
-  or condition. So it's only tested that each row of a file is read, and that no sale counts twice.
-- The report: which number goes in which cell, the percentages, the wording, the order of its lines,
-  and the exit codes. So it's also only tested that the warning is printed for a marked value and
-  changes no other line, and that the whole text is the same for any order of rows.
+  to case, spacing or invisible characters, and refusing ditto marks, a zero, a concession that isn't
+  below its price, a column with two uses or a repeated id, month, condition or feature. So it's only
+  tested that each row of a file is read, with its concession and its figures, and that no sale counts
+  twice.
+- Putting the features in name order. So it's only tested that the order of their rows changes
+  nothing, and that the missing figure that's named is the first by name.
+- The report: which number goes in which cell, the signs, the weights' percentages, the wording, the
+  order of its lines, and the exit codes. So it's also only tested that the warning is printed for a
+  marked value and changes no other line, and that the whole text is the same for any order of rows.
 
 The tests compare the quartiles, the warning and every cell of the report's tables with a separate
-model, on shuffled rows. They try every placing of ditto marks in two neighboring sales of seven
-columns. They also run the example above, and 100,000 sales, which take about a second.
+model, on shuffled rows, with and without the grid's options. They try every placing of ditto marks in
+two neighboring sales of seven columns. They also run the examples above, and 100,000 sales, which
+take about a second, or two with the grid.

@@ -21,7 +21,7 @@ data Options {
   half_weight_age: recency.HalfWeightAge = 180,  // the age at which a sale counts half
   features: cli.File?,  // CSV with the columns feature, house and rate
   concessions: Text?,  // the sales column that holds what the seller gave back
-  max_gross: Text?,  // exclude a sale whose gross adjustment is over this share of its price
+  max_gross: Text?,  // the largest gross adjustment allowed, as a percentage of the price
 }
 
 Options is cli.Cli {

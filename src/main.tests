@@ -50,12 +50,17 @@ test "a value exits with 0, and a refusal with 1" with scenarios {
 const readme: [u8] = embed "../README.md"
 const example = embed "../example/"
 
-test "the example prints what README.md shows" with scenarios {
+test "the examples print what README.md shows" with scenarios {
   with_tool(() => {
     for (name, bytes) in example { write_file(name, bytes) }
-    ran = run_command("{files} --date 2026-12-15 --condition good --minimum 3")
-    indented = ran.stdout.lines().map(line => if line.is_empty() { "" } else { "    {line}" })
-    expect readme.contains("prints\n\n{indented.join("\n")}\n\n`Weight`")
+    for (options, next_words) in [
+      ("", "`Weight`"),
+      (" {with_features} {seller_paid} --max-gross 25", "Take 9 Birch Ln"),
+    ] {
+      ran = run_command("{files} --date 2026-12-15 --condition good --minimum 3{options}")
+      indented = ran.stdout.lines().map(line => if line.is_empty() { "" } else { "    {line}" })
+      expect readme.contains("prints\n\n{indented.join("\n")}\n\n{next_words}")
+    }
   })
 }
 

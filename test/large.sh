@@ -22,3 +22,16 @@ printf 'condition,factor\ngood,1.05\n' > factors.csv
 
 # The neighbors are 2000 and 2101 times the last index level, which is 219.
 grep -qx 'Median  *449,059.50' out || { head out; exit 1; }
+
+# The same sales, each dearer by a concession. An area and an age cancel out in its adjusted price.
+awk -F, 'NR == 1 { print $0 ",paid,area,age"; next }
+  { printf "%s,%s,%d.25,%s,%d.25,%d,%d\n", $1, $2, $3 + NR % 900, $4, NR % 900, 1850 + 4 * (NR % 30), 20 + NR % 30 }
+' sales.csv > measured.csv
+printf 'feature,house,rate\narea,1850,85.5\nage,20,-342\n' > features.csv
+
+"$PROGRAM" --sales measured.csv --index index.csv --factors factors.csv \
+  --date 2026-12-31 --condition good --minimum 100000 \
+  --features features.csv --concessions paid --max-gross 200 > out
+
+grep -qx 'Median  *449,059.50' out || { head out; exit 1; }
+[ "$(sed -n '/^Grid/,/^$/p' out | grep -c '%$')" = 100000 ] || { echo 'the grid lacks rows'; exit 1; }
