@@ -363,6 +363,28 @@ pub proof fn price_is_unique(a: Fraction, b: Fraction, sale: Sale, house: House,
   rational.equals_is_transitive(a.value(), true_price(sale, house, market), b.value())
 }
 
+pub spec fn is_same_obstacle(a: Obstacle, b: Obstacle) -> Bool {
+  :over_limit(gross, limit) = a else return identical(a, b)
+  b is :over_limit(other_gross, other_limit)
+    and has_same_value(gross, other_gross)
+    and identical(limit, other_limit)
+}
+
+// A sale has only one first fault, and none if it can be adjusted.
+pub proof fn fault_is_unique(
+  fault: Obstacle,
+  sale: Sale,
+  house: House,
+  market: Market,
+  max_gross: Positive?,
+) {
+  require is_first_fault(fault, sale, house, market, max_gross)
+  claim not can_adjust(sale, house, market, max_gross)
+  claim every other: Obstacle {
+    if is_first_fault(other, sale, house, market, max_gross) { is_same_obstacle(fault, other) }
+  }
+}
+
 // Markets that differ only in the order of their rows give the same levels and factors.
 pub proof fn lookups_match(sale: Sale, house: House, a: Market, b: Market) {
   require a == b

@@ -18,13 +18,16 @@ pub spec fn Rational.negated(self) -> Rational { Rational { top: -@top, bottom: 
 
 pub spec fn Rational.size(self) -> Rational { Rational { top: max(@top, -@top), bottom: @bottom } }
 
+// `plus` and `times` are opaque, so that proofs about lists of sales don't multiply them out.
 pub spec fn Rational.plus(self, other: Rational) -> Rational {
+  opaque
   Rational { top: @top * other.bottom + other.top * @bottom, bottom: @bottom * other.bottom }
 }
 
 pub spec fn Rational.minus(self, other: Rational) -> Rational { @plus(other.negated()) }
 
 pub spec fn Rational.times(self, other: Rational) -> Rational {
+  opaque
   Rational { top: @top * other.top, bottom: @bottom * other.bottom }
 }
 

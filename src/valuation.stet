@@ -260,11 +260,8 @@ spec fn are_same_comparables(a: [Comparable], b: [Comparable]) -> Bool {
 
 spec fn is_same_reason(a: Reason, b: Reason) -> Bool {
   match a {
-    :cannot_adjust(:over_limit(gross, limit)) => b
-        is :cannot_adjust(:over_limit(other_gross, other_limit))
-      and has_same_value(gross, other_gross)
-      and identical(limit, other_limit)
-    :cannot_adjust(_) => identical(a, b)
+    :cannot_adjust(obstacle) =>
+      b is :cannot_adjust(other) and adjustment.is_same_obstacle(obstacle, other)
     :outlier(price, fence) => b is :outlier(other_price, other_fence)
       and has_same_value(price, other_price)
       and is_same_fence(fence, other_fence)

@@ -263,6 +263,14 @@ proof fn exclusions_match(
     if one.reason is :outlier(price, _) and other.reason is :outlier(other_price, _) {
       adjustment.price_is_unique(price, other_price, one.sale, house, market)
     }
+
+    if one.reason is :cannot_adjust(fault) {
+      adjustment.fault_is_unique(fault, one.sale, house, market, policy.max_gross)
+    }
+
+    if other.reason is :cannot_adjust(fault) {
+      adjustment.fault_is_unique(fault, one.sale, house, market, policy.max_gross)
+    }
   }
 }
 
