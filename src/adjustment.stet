@@ -211,6 +211,8 @@ pub fn adjust(sale: Sale, house: House, market: Market, max_gross: Positive? = n
     fail Obstacle.no_figure(lacking.name)
   }
 
+  // Only the adjusted price and the gross can exclude it now.
+  prove has_basis(sale, house, market) and has_figures(sale, house.features)
   index_ratio = now.level.over(then.level)
   condition_ratio = now.factor.over(then.factor)
   prove index_ratio.value() == index_change(sale, house, market)
@@ -224,6 +226,10 @@ pub fn adjust(sale: Sale, house: House, market: Market, max_gross: Positive? = n
   if max_gross is some(limit) {
     gross = Grid.of(comparable, house).gross
     prove gross.value() == true_gross(sale, house, market)
+
+    // The code's test of the limit is the claim's.
+    prove (fraction.difference(limit, gross) < 0)
+      == true_gross(sale, house, market).is_above(limit.value())
     if limit.is_below(gross) { fail Obstacle.over_limit(gross, limit) }
   }
 
@@ -348,19 +354,12 @@ pub proof fn matching_sale_fares_alike(sale: Sale, house: House, bare: House, ma
     without,
   )
   rational.equals_share_a_sign(with_features, without)
-  prove every price: Fraction {
-    if is_adjusted(price, sale, house, market) { is_adjusted(price, sale, bare, market) }
-  } by {
-    rational.equals_is_transitive(price.value(), with_features, without)
-  }
 }
 
 // A sale has only one adjusted price.
 pub proof fn price_is_unique(a: Fraction, b: Fraction, sale: Sale, house: House, market: Market) {
   require is_adjusted(a, sale, house, market), is_adjusted(b, sale, house, market)
   claim has_same_value(a, b)
-
-  rational.equals_is_transitive(a.value(), true_price(sale, house, market), b.value())
 }
 
 pub spec fn is_same_obstacle(a: Obstacle, b: Obstacle) -> Bool {

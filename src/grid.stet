@@ -88,7 +88,4 @@ pub proof fn kept_sale_is_sound(
   claim kept.price.value()
     .equals(kept.sale.price.value().plus(rational.sum(signed.values(shown.amounts))))
   claim if max_gross is some(limit) { not limit.is_below(shown.gross) }
-
-  prove adjustment.has_figures(kept.sale, house.features)
-  rational.equals_share_a_sign(kept.price.value(), adjustment.true_price(kept.sale, house, market))
 }

@@ -20,6 +20,8 @@ proof fn scaling_adds_up(
   at_market = left.times(index_ratio)
   at_condition = at_market.times(condition_ratio)
   amounts = grid.amounts_for(sale, index_ratio, condition_ratio, features)
+
+  // Each amount leads from one of those prices to the next.
   rational.sum_extends(price, price, amounts[..1], left)
   rational.change_leads_there(left, at_market)
   rational.sum_extends(price, left, amounts[..2], at_market)
@@ -70,7 +72,6 @@ proof fn matches_add_nothing(
     amount = grid.feature_amount(features[count - 1], sale)
     matches_add_nothing(sale, index_ratio, condition_ratio, features, count - 1)
     feature_adds_up(scaled, sale, index_ratio, condition_ratio, features, count - 1)
-    prove amount.top == 0
     rational.equals_is_transitive(
       scaled,
       scaled.plus(amount),
