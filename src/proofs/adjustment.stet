@@ -121,5 +121,27 @@ proof fn ratios_multiply_out(price: Fraction, sale: Sale, house: House, market: 
       and market.factors.get(sale.condition) is some(sale_factor) {
     prove index_change(sale, house, market) == level_now.value().over(level_then.value())
     prove condition_change(sale, house, market) == house_factor.value().over(sale_factor.value())
+    two_ratios_cross_multiply(
+      price.value(),
+      sale.price.value(),
+      level_now.value(),
+      level_then.value(),
+      house_factor.value(),
+      sale_factor.value(),
+    )
   }
+}
+
+// The algebra is much quicker to prove apart from the lookups.
+proof fn two_ratios_cross_multiply(
+  product: Rational,
+  start: Rational,
+  a: Rational,
+  b: Rational,
+  c: Rational,
+  d: Rational,
+) {
+  require b.top > 0, d.top > 0, product.equals(start.times(a.over(b)).times(c.over(d)))
+  claim product.top * start.bottom * a.bottom * b.top * c.bottom * d.top
+    == product.bottom * start.top * a.top * b.bottom * c.top * d.bottom
 }
