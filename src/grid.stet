@@ -60,7 +60,17 @@ pub fn Grid.of(comparable: Comparable, house: House) -> Grid {
     at_condition.minus(at_market),
   ]
 
-  for feature in house.features { amounts.push(feature.amount_for(sale)) }
+  for at, feature in house.features {
+    // The prover can do without this, but takes far longer.
+    invariant signed.values(amounts) == amounts_for(
+      sale,
+      comparable.index_ratio.value(),
+      comparable.condition_ratio.value(),
+      house.features[..at],
+    )
+
+    amounts.push(feature.amount_for(sale))
+  }
 
   sizes = amounts.map(amount => Signed(amount.size()))
   prove signed.values(sizes) == signed.values(amounts).map(amount => amount.size())
