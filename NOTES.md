@@ -1,7 +1,14 @@
 # Notes
 
 ## Open questions
-None.
+- **May `--round-to` take a figure outside the prices of the sales that were used?** The ticket asks
+  for the nearest multiple, and calls the result the value range. Rule 7 keeps that range within those
+  prices, and the ticket doesn't name it. They clash when the nearest multiple is below the lowest
+  adjusted price kept or above the highest: one sale at 421,995.60 would be valued at 422,000.00 with a
+  step of 1000, and at 0.00 with a step of 1000000. For now rule 7 wins, and just that figure is left
+  as it was, with no note. With only a few sales that's common, since the outer quartiles are then
+  often the lowest and highest prices. If you want it rounded anyway, rule 7 has to be about the
+  quartiles before rounding.
 
 ## Rules that must always hold
 1. I never get a value from fewer sales than my minimum, and I always get one from that many.
@@ -16,7 +23,8 @@ None.
    exactly on the boundary, it's the midpoint of the two neighboring prices, and rounding never
    decides that.
 6. The order of the rows in my files never changes the answer.
-7. The value range never runs backward, or outside the prices of the sales that were used.
+7. The value range never runs backward, or outside the prices of the sales that were used. That goes
+   for a range that's rounded to my step too.
 8. Every sale that isn't excluded for another reason meets the same outlier fence, which is the one
    in README.md and is set from those sales alone. It never removes more than half of them.
 9. My numbers are read exactly, and are rounded only to be printed, to the nearest.
@@ -30,6 +38,12 @@ None.
     features.
 15. With no concessions and no limit, a house that matches every sale in every feature gets the value
     that it gets with no features.
+16. A figure is rounded to my step once, from the exact quartile, and never from its printed cents.
+    It's the nearest multiple, and exactly halfway goes up. If that would break rule 7, it isn't
+    rounded to the step at all.
+17. Every figure that my step changed shows the quartile that it came from, and no other has a note.
+18. The step changes nothing but the three lines of the value range: not the sales that are kept, the
+    tables, the warning or the exit code.
 
 ## Other rules
 - Ids, conditions, features and column names are compared without regard to case, surrounding spaces
@@ -50,5 +64,7 @@ None.
 - Kept sales are listed by adjusted price and then by id, and excluded ones by id.
 - A sale with several faults is shown with the first of these: its date, its month, its condition, a
   missing figure, an adjusted price of zero or less, its gross adjustment.
+- The step is read as `--minimum` is, so "+500" and "0500" are 500, and "500.0" is an error. A bad
+  step is an error even when there would be no value.
 - An option that's given twice is an error.
 - Control characters in ids, conditions and features are replaced when they're printed.
