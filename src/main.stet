@@ -8,6 +8,7 @@ import ./fraction { Fraction, Positive }
 import ./inputs { Mistake }
 import ./recency
 import ./report
+import ./rounding
 import ./valuation { Policy }
 
 // Estimates a house's value range from comparable sales. Exits with 1 if too few sales remain.
@@ -22,6 +23,7 @@ data Options {
   features: cli.File?,  // CSV with the columns feature, house and rate
   concessions: Text?,  // the sales column that holds what the seller gave back
   max_gross: Text?,  // the largest gross adjustment allowed, as a percentage of the price
+  round_to: rounding.Step?,  // round the quartiles to multiples of this, within the kept prices
 }
 
 Options is cli.Cli {
@@ -29,7 +31,8 @@ Options is cli.Cli {
   condition as "--condition NAME",
   half_weight_age as "--half-weight-age DAYS",
   concessions as "--concessions COLUMN",
-  max_gross as "--max-gross PERCENT"
+  max_gross as "--max-gross PERCENT",
+  round_to as "--round-to STEP"
 }
 
 table Outcome | exit_code: u8 {
@@ -98,8 +101,8 @@ fn run(options: Options) -> Outcome {
       }
   }
 
-  claim before report.render(shown, _, _, _) {
-    last valuation.appraise returned made and identical(shown, made)
+  claim before report.render(shown, _, _, _, step) {
+    (last valuation.appraise returned made and identical(shown, made)) and step == options.round_to
   }
 
   claim if succeeds {
@@ -138,7 +141,8 @@ fn run(options: Options) -> Outcome {
   }
 
   shows_grid = options.features is not none or concessions is not none or max_gross is not none
-  io.with_stdout(add => add(report.render(appraisal, house, policy, shows_grid))) catch e {
+  text = report.render(appraisal, house, policy, shows_grid, options.round_to)
+  io.with_stdout(add => add(text)) catch e {
     fail Failure { outcome: :output_lost, message: "the output is incomplete: {e}" }
   }
 

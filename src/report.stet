@@ -1,4 +1,4 @@
-// Puts an appraisal into words and tables. This is the only place where numbers are rounded.
+// Puts an appraisal into words and tables. Numbers are only ever rounded for this report.
 import big { Nat }
 import printf
 import unicode
@@ -6,6 +6,7 @@ import ./adjustment { Comparable, Feature, House, Obstacle }
 import ./fraction { Fraction }
 import ./grid { Grid }
 import ./quartiles
+import ./rounding { Figure, Step }
 import ./valuation { Appraisal, Estimate, Exclusion, Policy, Reason }
 
 const wide_warning = "Warning: the highest adjusted price kept is more than twice the lowest.\n"
@@ -15,8 +16,9 @@ pub fn render(
   house: House,
   policy: Policy,
   shows_grid: Bool = false,
+  step: Step? = none,
 ) -> Text {
-  var sections: List<Text> = [summary(appraisal, house, policy)]
+  var sections: List<Text> = [summary(appraisal, house, policy, step)]
   if not appraisal.kept.is_empty() {
     order = kept_order(appraisal.kept)
     sections.push(kept_table(appraisal, order, house))
@@ -40,7 +42,7 @@ pub fn describe(obstacle: Obstacle) -> Text {
   }
 }
 
-fn summary(appraisal: Appraisal, house: House, policy: Policy) -> Text {
+fn summary(appraisal: Appraisal, house: House, policy: Policy, step: Step?) -> Text {
   condition = printf.replace_control_chars(house.condition.name)
   supplied = appraisal.kept.size + appraisal.excluded.size
   heading = "Valuation date: {house.valuation_date}\nCondition: {condition}\n"
@@ -48,12 +50,17 @@ fn summary(appraisal: Appraisal, house: House, policy: Policy) -> Text {
   estimate = appraisal.estimate else return "{heading}\nNo value: too few sales remain.\n"
   warning = if estimate.is_wide { wide_warning } else { "" }
   rows: List<List<Text>> = [
-    ["Lower quartile", money(estimate.quartiles.lower)],
-    ["Median", money(estimate.quartiles.median)],
-    ["Upper quartile", money(estimate.quartiles.upper)],
+    figure_cells("Lower quartile", Figure.of(estimate.quartiles.lower, step, estimate.points)),
+    figure_cells("Median", Figure.of(estimate.quartiles.median, step, estimate.points)),
+    figure_cells("Upper quartile", Figure.of(estimate.quartiles.upper, step, estimate.points)),
   ]
 
   "{heading}{warning}\n{unicode.format_table(rows, [:left, :right])}"
+}
+
+fn figure_cells(label: Str, figure: Figure) -> List<Text> {
+  quartile = figure.rounded_from else return [label, money(figure.amount)]
+  [label, money(figure.amount), "rounded from {money(quartile)}"]
 }
 
 // The sales are in order of adjusted price, so that a reader can follow the weight to each
