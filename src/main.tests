@@ -137,6 +137,7 @@ fn run_shuffled(
   if options.features { command.add(" {with_features}") }
   if options.concessions { command.add(" {seller_paid}") }
   if options.limit is some(limit) { command.add(" --max-gross {limit.percent}") }
+  if options.step is some(step) { command.add(" --round-to {step.size}") }
   run_command(command)
 }
 
@@ -169,9 +170,8 @@ fn compare_with_model(rows: [model.Row], options: model.Options, minimum: Int, s
     expect listed_sales(ran.stdout, "Excluded")
       == List.filled_by(rows.size, at => at).filter(at => not expected.kept.has(at))
 
-    shown: List<Text> =
-      section(ran.stdout, "Lower quartile").map(line => "{line.words().last() else ""}")
-    expect shown == if has_value { expected.quartiles } else { [] }
+    shown: List<Text> = section(ran.stdout, "Lower quartile").map(line => "{line}")
+    expect shown == if has_value { model.range_lines(expected, options) } else { [] }
     expect section(ran.stdout, "Valuation")[2..].join("\n")
       == model.count_lines(rows, expected, minimum).join("\n")
     expect ran.stdout.count("Warning") == section(ran.stdout, "Valuation").size - 3
@@ -192,13 +192,34 @@ test "the command agrees with a model, in any order of rows" (
   compare_with_model(rows, model.Options {}, minimum, seed)
 }
 
-test "it agrees with the model under any of the grid's options too" (
+test "it agrees with the model under any of the grid's options and any step too" (
   rows: List<model.Row>,
   options: model.Options,
   minimum: SmallMinimum,
   seed: u64,
 ) with scenarios {
   compare_with_model(rows, options, minimum, seed)
+}
+
+fn without_range(ran: CommandResult) -> CommandResult {
+  range = section(ran.stdout, "Lower quartile")
+  others = ran.stdout.lines().filter(line => not range.has(line))
+  CommandResult { ..ran, stdout: "{others.join("\n")}\nand {range.size} lines of range" }
+}
+
+test "a step changes nothing but the three lines of the range" (
+  rows: List<model.Row>,
+  options: model.Options,
+  step: model.Step,
+  minimum: SmallMinimum,
+  seed: u64,
+) with scenarios {
+  with_tool(() => {
+    var rng = random.new(seed)
+    plain = run_shuffled(rows, model.Options { ..options, step: none }, minimum, edit rng)
+    ran = run_shuffled(rows, model.Options { ..options, step }, minimum, edit rng)
+    expect without_range(ran) == without_range(plain)
+  })
 }
 
 test "features in which every sale matches the house only add two tables" (

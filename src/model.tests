@@ -61,7 +61,22 @@ pub table Limit | percent: Int {
   loose         | 100
 }
 
-pub data Options { features: Bool = false, concessions: Bool = false, limit: Limit? = none }
+// Several of the prices are multiples of these, or exactly halfway between two.
+pub table Step | size: Int {
+  least        | 1
+  odd          | 7
+  small        | 30
+  medium       | 40
+  large        | 200
+  largest      | 1_000_000
+}
+
+pub data Options {
+  features: Bool = false,
+  concessions: Bool = false,
+  limit: Limit? = none,
+  step: Step? = none,
+}
 
 pub const index_rows: List<Text> = ["2026-04,110", "2026-05,126.0", "2026-06,120"]
 pub const factor_rows: List<Text> = ["fair,0.9", "good,1.05"]
@@ -72,7 +87,7 @@ const parts = 110 * 126 * 120 * 90 * 105 * 8
 
 pub data Answer {
   kept: List<Int>,
-  quartiles: List<Text>,
+  quartiles: List<Int>,
   prices: Map<Int, Int> = Map(),    // of the sales that were kept, by row
   reasons: Map<Int, Text> = Map(),  // for the others that have an index and a factor, by row
 }
@@ -129,7 +144,7 @@ pub fn answer(rows: [Row], options: Options) -> Answer {
   for at, price in adjusted { copies.grow_by(rows[at].sold.weight, price) }
   Answer {
     kept: adjusted.keys(),
-    quartiles: [money(quantile(copies, 1)), money(quantile(copies, 2)), money(quantile(copies, 3))],
+    quartiles: [quantile(copies, 1), quantile(copies, 2), quantile(copies, 3)],
     prices: adjusted,
     reasons,
   }
@@ -144,6 +159,29 @@ pub fn count_lines(rows: [Row], found: Answer, minimum: Int) -> List<Text> {
   }
 
   lines
+}
+
+// The three lines of the value range, exactly as they're printed.
+pub fn range_lines(found: Answer, options: Options) -> List<Text> {
+  figures = found.quartiles.map(quartile => reported(quartile, found.prices.values(), options))
+  width = figures.map(figure => money(figure).size).max() else panic("there are three")
+  var lines = List<Text>()
+  for at, label in ["Lower quartile", "Median        ", "Upper quartile"] {
+    (figure, quartile) = (figures[at], found.quartiles[at])
+    note = if figure == quartile { "" } else { "  rounded from {money(quartile)}" }
+    lines.push("{label}  {money(figure).pad_start(width)}{note}")
+  }
+
+  lines
+}
+
+fn reported(quartile: Int, prices: [Int], options: Options) -> Int {
+  step = options.step else return quartile
+  below = quartile - quartile % (step.size * parts)
+  above = below + step.size * parts
+  nearest = if quartile - below < above - quartile { below } else { above }
+  sorted = prices.sorted()
+  if sorted[0] <= nearest <= sorted[sorted.size - 1] { nearest } else { quartile }
 }
 
 // The report's table of kept sales, with one space between cells.

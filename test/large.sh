@@ -23,6 +23,13 @@ printf 'condition,factor\ngood,1.05\n' > factors.csv
 # The neighbors are 2000 and 2101 times the last index level, which is 219.
 grep -qx 'Median  *449,059.50' out || { head out; exit 1; }
 
+"$PROGRAM" --sales sales.csv --index index.csv --factors factors.csv \
+  --date 2026-12-31 --condition good --minimum 100000 --round-to 1 > rounded
+
+# That's exactly halfway between two whole numbers. Only lines 5 to 7 may change.
+grep -qx 'Median  *449,060.00  rounded from 449,059.50' rounded || { head rounded; exit 1; }
+[ "$(sed 5,7d rounded | cksum)" = "$(sed 5,7d out | cksum)" ] || { echo 'other lines changed'; exit 1; }
+
 # The same sales, each dearer by a concession. An area and an age cancel out in its adjusted price.
 awk -F, 'NR == 1 { print $0 ",paid,area,age"; next }
   { printf "%s,%s,%d.25,%s,%d.25,%d,%d\n", $1, $2, $3 + NR % 900, $4, NR % 900, 1850 + 4 * (NR % 30), 20 + NR % 30 }
