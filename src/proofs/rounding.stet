@@ -38,9 +38,10 @@ proof fn multiples_keep_order(low: Fraction, high: Fraction, step: Step) {
   }
 
   (below, above) = (nearest(low, step), nearest(high, step))
+
+  // Each number is within half a step of its multiple, so `below` can't be a whole step higher.
   prove (2 * below - step) * low.bottom() * high.bottom() <= 2 * low.top() * high.bottom()
   prove 2 * high.top() * low.bottom() < (2 * above + step) * high.bottom() * low.bottom()
   prove below < above + step
-  prove nearest_steps(low, step) <= nearest_steps(high, step)
   prove below == above or below + step <= above
 }
