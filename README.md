@@ -106,6 +106,31 @@ The amounts come to +33,949.96, so it adjusts to 423,449.96. `Net` is that sum, 
 of their sizes, 45,949.96, each as a percentage of the full 389,500. Every amount is rounded on its
 own, so the printed ones may not add up to the cent, as here.
 
+## Rounding the value
+
+`--round-to STEP` gives the three figures of the value range as the nearest multiples of STEP, which is
+a whole number from 1 to 1000000. Exactly halfway goes up. It works with all of the other options,
+changes only those three lines, and has no effect when there's no value. With `--round-to 1000`, the
+first example has
+
+    Lower quartile  415,000.00  rounded from 414,602.53
+    Median          422,000.00  rounded from 421,995.60
+    Upper quartile  422,000.00  rounded from 422,289.31
+
+A figure that was changed has a note of its quartile, so that you can trace it to the Kept table. One
+that's exactly as it was has none. Both go by the exact quartile, and not by its cents, so with a step
+of 1000, 300,499.996 is shown as `300,000.00  rounded from 300,500.00`, and 307,999.996 as
+`308,000.00  rounded from 308,000.00`.
+
+**A figure is never rounded to outside the kept sales' adjusted prices.** If its nearest multiple is
+below the lowest of them or above the highest, that figure is left as it was, with no note. That's
+common when few sales are kept, and a value from a single sale is never changed. The example's lowest
+price is 413,164.50, which rules out 410,000. So with `--round-to 10000`, it has
+
+    Lower quartile  414,602.53
+    Median          420,000.00  rounded from 421,995.60
+    Upper quartile  420,000.00  rounded from 422,289.31
+
 ## The files
 
 Each is UTF-8 CSV with a header. Rows and columns may be in any order, and other columns are ignored,
@@ -178,7 +203,7 @@ unless it has rounded to zero.
 
 Proved, for every calculation that finishes, from the rows as they were read:
 - The calculation gets every row that was read, and the date, condition, minimum, half-weight age and
-  gross limit in your options.
+  gross limit in your options. The report gets its answer, and your step.
 - There's a value exactly when at least the minimum number of sales were kept.
 - Every sale is either kept or excluded, once. A sale is excluded in step 1 exactly when it has one
   of those six faults, and the first is given as its reason. So no kept sale lacks a figure, adjusts
@@ -197,6 +222,10 @@ Proved, for every calculation that finishes, from the rows as they were read:
   always weighs more than an older one, and two of one day weigh the same.
 - The quartiles are those of step 5 for the kept prices and their weights, midpoints included. They're
   in order, and within the kept prices.
+- A quartile that's rounded to a step becomes the multiple nearest to its exact value, with halfway
+  going up. It's left as it was if that multiple is outside the kept prices. The figure carries its
+  quartile for the note exactly when the two differ. Whatever the step, the three figures are still in
+  order, and within the kept prices.
 - A value is marked for the warning exactly when one kept price is more than twice another.
 - Reordering the sales, the index or the factors can't change which sales are kept, their adjusted
   prices, why the others are excluded, whether there's a value, the quartiles, or that mark.
@@ -221,8 +250,10 @@ Only tested:
 - The report: which number goes in which cell, the signs, the weights' percentages, the wording, the
   order of its lines, and the exit codes. So it's also only tested that the warning is printed for a
   marked value and changes no other line, and that the whole text is the same for any order of rows.
+  Likewise, it's only tested that each line of the range shows its own quartile, rounded against the
+  kept prices and with its note, and that a step changes no other line.
 
-The tests compare the quartiles, the warning and every cell of the report's tables with a separate
-model, on shuffled rows, with and without the grid's options. They try every placing of ditto marks in
-two neighboring sales of seven columns. They also run the examples above, and 100,000 sales, which
-take about a second, or two with the grid.
+The tests compare the value range, the warning and every cell of the report's tables with a separate
+model, on shuffled rows, with and without the grid's options and a step. They try every placing of
+ditto marks in two neighboring sales of seven columns. They also run the examples above, and 100,000
+sales, which take about a second, or two with the grid.

@@ -61,6 +61,12 @@ test "the examples print what README.md shows" with scenarios {
       indented = ran.stdout.lines().map(line => if line.is_empty() { "" } else { "    {line}" })
       expect readme.contains("prints\n\n{indented.join("\n")}\n\n{next_words}")
     }
+
+    for step in [1000, 10_000] {
+      ran = run_command("{files} --date 2026-12-15 --condition good --minimum 3 --round-to {step}")
+      range = section(ran.stdout, "Lower quartile").join("\n    ")
+      expect readme.contains(" has\n\n    {range}\n\n")
+    }
   })
 }
 
