@@ -201,57 +201,63 @@ unless it has rounded to zero.
 
 ## What's proved and what's tested
 
-Proved, for every calculation that finishes, from the rows as they were read:
-- The calculation gets every row that was read, and the date, condition, minimum, half-weight age and
-  gross limit in your options. The report gets its answer, and your step.
-- There's a value exactly when at least the minimum number of sales were kept.
-- Every sale is either kept or excluded, once. A sale is excluded in step 1 exactly when it has one
-  of those six faults, and the first is given as its reason. So no kept sale lacks a figure, adjusts
-  to zero or less, or is over the gross limit.
-- Each adjusted price is exactly what step 1 says. A kept sale's index and condition ratios are the
-  true ones. Each amount in its grid is the one in step 1, and before rounding, its price and those
-  amounts add up to exactly its adjusted price. Net and gross are their sum and the sum of their
-  sizes, as percentages of the full price.
-- With no gross limit, features in which every sale matches the house change neither the value nor
-  which sales are kept. If such a sale has no concession, its adjusted price is just its price times
-  the two ratios.
-- There's one outlier fence, which stands where step 2 says for the sales that passed step 1. The kept
-  sales are exactly those inside it or on it, and every outlier gives it as its reason. It keeps at
-  least half of them.
-- The weights are in exactly the ratios of step 4, for the sales' ages in calendar days. A newer sale
-  always weighs more than an older one, and two of one day weigh the same.
-- The quartiles are those of step 5 for the kept prices and their weights, midpoints included. They're
-  in order, and within the kept prices.
-- A quartile that's rounded to a step becomes the multiple nearest to its exact value, with halfway
-  going up. It's left as it was if that multiple is outside the kept prices. The figure carries its
-  quartile for the note exactly when the two differ. Whatever the step, the three figures are still in
-  order, and within the kept prices.
-- A value is marked for the warning exactly when one kept price is more than twice another.
-- Reordering the sales, the index or the factors can't change which sales are kept, their adjusted
-  prices, why the others are excluded, whether there's a value, the quartiles, or that mark.
+The proofs cover the calculation. They start from the rows and options as they were read, and end
+with the numbers that go into the report. Reading the files and laying out the report are only tested.
+The steps below are those of "The method".
+
+Proved, whenever the calculation finishes:
+- **Your input is used.** The calculation gets every row that was read, and your date, condition,
+  minimum, half-weight age and gross limit. Its answer and your `--round-to` go to the report.
+- **The minimum.** There's a value exactly when at least your minimum number of sales were kept.
+- **Exclusions.** Every sale is either kept or excluded, once. Step 1 excludes a sale exactly when it
+  has one of the six faults listed there, and gives the first as the reason. So no kept sale lacks a
+  figure, adjusts to zero or less, or is over your gross limit.
+- **Adjustments.** A kept sale's two ratios, its grid amounts and its adjusted price are exactly those
+  of step 1. Before rounding, its price and those amounts add up to its adjusted price. Net is their
+  sum and gross is the sum of their sizes, both as percentages of the full price.
+- **Features that match.** If every sale matches your house in every feature, and you set no gross
+  limit, the features change neither the value nor which sales are kept. A matching sale with no
+  concession adjusts to just its price times the two ratios.
+- **Outliers.** Of the sales that pass step 1, exactly those beyond step 2's distance from the median
+  are removed. Each has that distance and median as its reason. At least half are kept.
+- **Weights.** They're exactly those of step 4, with ages in calendar days. A newer sale always weighs
+  more than an older one, and two of one day weigh the same.
+- **Quartiles.** They're exactly those of step 5, midpoints included. They're in order, and within the
+  kept sales' adjusted prices.
+- **`--round-to`.** An exact quartile goes to its nearest multiple, with halfway going up. If that
+  multiple is outside the kept sales' adjusted prices, the quartile isn't rounded. A figure gets a note
+  of its quartile exactly when it was changed. The three figures stay in order, and within those
+  prices.
+- **The warning.** The report is told to warn exactly when there's a value, and one kept sale's
+  adjusted price is more than twice another's.
+- **The order of rows.** Reordering the sales, the index or the factors can't change which sales are
+  kept, their adjusted prices, why the others are excluded, the value or the warning.
 
 Proved of a single number:
-- Text is read as a number exactly when it's a plain decimal, and then with its exact value. The
-  same goes for a rate, with its minus.
-- A fraction is printed as the nearest number with that many places, with a half going up. Equal
-  values print alike, and rounding never puts two values in the opposite order.
+- A number in a file, or for `--max-gross`, is read only if it's a plain decimal, and then with its
+  exact value. That includes a rate, with its minus.
+- A price, a ratio or a percentage is printed as the nearest number with the places shown, with a half
+  going up. Equal values print alike, and rounding never swaps the order of two. This leaves out the
+  grid's amounts and its Net, which are printed with a sign.
 
-Checked on every run: that the prices came out of the sort in order. The proofs about the fence and
-the quartiles rest on that check. All of the proofs rely on the claims of Stet's own libraries.
+Checked on every run: that the prices really are in order after they're sorted. The proofs about
+outliers and quartiles rest on that check. All of the proofs rely on Stet's own libraries doing what
+they claim.
 
 Only tested:
-- Reading the options and the CSV files: which cell goes where, dates, matching names without regard
-  to case, spacing or invisible characters, and refusing ditto marks, a zero, a concession that isn't
-  below its price, a column with two uses or a repeated id, month, condition or feature. So it's only
-  tested that each row of a file is read, with its concession and its figures, and that no sale counts
-  twice.
-- Putting the features in name order. So it's only tested that the order of their rows changes
-  nothing, and that the missing figure that's named is the first by name.
-- The report: which number goes in which cell, the signs, the weights' percentages, the wording, the
-  order of its lines, and the exit codes. So it's also only tested that the warning is printed for a
-  marked value and changes no other line, and that the whole text is the same for any order of rows.
-  Likewise, it's only tested that each line of the range shows its own quartile, rounded against the
-  kept prices and with its note, and that a step changes no other line.
+- **Reading the options and the files.** That covers finding every row and each of its cells, reading
+  dates and whole-number options, and matching names without regard to case, spacing or invisible
+  characters. It also covers refusing bad input, such as ditto marks or a repeated id. So it's only
+  tested that no sale is lost in reading, or counts twice.
+- **Putting the features in name order.** So it's only tested that the order of their rows changes
+  nothing, and that a sale which lacks several figures is shown with the first by name.
+- **The report and the exit codes.** That covers putting each number in its place, working out the
+  weights' percentages, printing amounts with a sign, the wording and the order of the lines. So it's
+  only tested that:
+  - the warning is printed when it should be, and changes no other line
+  - each line of the value range shows its own quartile, with the rounding and the note described above
+  - `--round-to` changes no other line
+  - the whole text is the same for any order of rows.
 
 The tests compare the value range, the warning and every cell of the report's tables with a separate
 model, on shuffled rows, with and without the grid's options and a step. They try every placing of
