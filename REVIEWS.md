@@ -62,3 +62,65 @@ Worst first. Each exits with 0 and gives no warning. Where only sales are given,
 
 The other named gaps behave as you've ruled: "1 Elm St" and "1 Elm Street" count as two sales, a sale
 from 1990 can make up the minimum, and 310,000 beside a mistyped 610,000 goes unflagged.
+
+## 2027-01-06, at ba0144c
+
+A second look at the same code, where the first review didn't go. **No bug was found.** Five more gaps
+are listed below for the owner.
+
+### What was tried
+- 600 cases against a new exact model, with up to 1,100 sales, many tied prices, ids that share a long
+  prefix, a leap day, and numbers of 200 places that are a hair from rounding the other way. Every cell
+  and the order of every table agreed.
+- 5,000 properly quoted exports, whose remarks held quotes, line breaks, headers and whole rows of
+  sales. Half had a bad price planted, and each error named the right line. The rest were read in full.
+- 14,616 letters that have another case or a decomposed form, as conditions. All matched their other
+  forms but the Turkish ı (gap 9). Features named `net` or `market`, and option values such as `none`
+  or `--help`.
+- A sales file replaced during 100 runs, which each saw one whole version. Odd file names. Output that
+  was closed, read-only, stalled, non-blocking or a terminal.
+- Speed by shape: 100,000 equal, sorted or reversed prices take under 1 s, and so does an export of
+  20,000 rows and 500 columns. With figures of 16 places, 5,000 sales with 30 features take 6 s. The
+  worst was far-fetched: 1,000 such sales with 300 features take 45 s.
+
+### For the owner to decide
+Worst first, and numbered on from the list above. Each exits with 0 and gives no warning. The runs had
+`--date 2026-12-15 --condition good --minimum 3`, and good sales of 2026-12-01, unless it says otherwise.
+
+5. **Old sales can outvote every recent one.** README.md says that the outlier test ignores age. Take
+   four sales of 2016-12-01, at 148000, 149000, 150000 and 151000, with an index that has gone from 100
+   to 200, and three recent ones, at 345000, 350000 and 355000. The recent three would carry 94% of the
+   weight, but all are listed as outliers. The median is 299,000.00, from ten-year-old sales alone.
+   Should it warn when the outliers would have carried most of the weight?
+
+6. **A 0 that means "unknown" is taken as the true figure.** You've allowed zero, as a garage needs,
+   but exports also write it for a missing area. With the feature `area,1850,85`, take sales at 400000
+   and 440000 with an area of 1850, and one at 420000 with 0. That one gains 157,250.00 and is kept, so
+   the upper quartile is 577,250.00. With a blank cell, or `--max-gross 25`, the program declines.
+   Should so large a gross adjustment get a warning when you've set no limit?
+
+7. **Three ditto marks in a cell, one for each word, lose a sale.** This is gap 2 by another road, and
+   README.md allows it in the same way. With
+
+       id,notes,date,price,condition
+       A,big corner lot,2026-12-01,300000,good
+       B,""",2026-12-01,305000,good
+       C,""",2026-12-01,330000,good
+       D,pool,2026-12-01,320000,good
+
+   the report says "Sales kept: 3 of 3", C is nowhere, and B is shown at C's price. The median is
+   320,000.00, where the four sales give 312,500.00. Should this file be refused?
+
+8. **A thousands comma gets through when the row leaves off its last cell.** Under the header
+   `id,date,price,condition,paid,notes`, the typed row `A,2026-12-01,412000,good,6,000` is valid CSV,
+   with a concession of 6 and a note of 000. With `--concessions paid --minimum 1`, the value is
+   411,994.00 in place of 406,000.00. A price in that place is cut the same way. The tables do show the
+   number that was read. Should README.md warn of this?
+
+9. **Turkish names don't match their capitals.** NOTES.md says that case is ignored. But the ids
+   `IŞIK SK 5` and `Işık Sk 5` count as two sales, and make up `--minimum 2`. And a sale in the
+   condition `İyi` is excluded for having no factor, when the factors list `iyi`. That's Unicode's
+   standard way of ignoring case, so I haven't called it a bug. Does it matter for your addresses?
+
+Also seen, but with the warning: a sale for 1 is kept beside 300,000 and 370,000, and is the lower
+quartile. When prices are that spread out, the outlier fence reaches below zero.
