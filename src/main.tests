@@ -981,3 +981,70 @@ test "a step is a whole number from 1 to a million, with a value or without" wit
     }
   })
 }
+
+fn run_with_index(sales: Str, levels: Str, options: Str) -> CommandResult {
+  write_file("sales.csv", sales)
+  write_file("index.csv", "month,index\n{levels}")
+  run_command("{files} --date 2026-12-15 --condition good {options}")
+}
+
+test "an area of 0 that inflates the value gets a warning" with scenarios {
+  with_tool(() => {
+    sales = """
+      id,date,price,condition,area
+      A,2026-12-01,400000,good,1850
+      B,2026-12-01,440000,good,1850
+      C,2026-12-01,420000,good,0
+      """
+    write_features("area,1850,85\n")
+    expect run_with_index(sales, "2026-12,200", "--minimum 3 {with_features}") == printed(0, """
+      Valuation date: 2026-12-15
+      Condition: good
+      Sales kept: 3 of 3 (minimum 3)
+      Warning: the largest gross adjustment kept is 37.44%, for C.
+
+      Lower quartile  400,000.00
+      Median          440,000.00
+      Upper quartile  577,250.00
+
+      Kept  Sold        Days       Price  x Index  x Condition    Adjusted  Weight  Running
+      A     2026-12-01    14  400,000.00   1.0000       1.0000  400,000.00  33.33%   33.33%
+      B     2026-12-01    14  440,000.00   1.0000       1.0000  440,000.00  33.33%   66.67%
+      C     2026-12-01    14  420,000.00   1.0000       1.0000  577,250.00  33.33%  100.00%
+
+      Grid  Concession  Market  Condition         area      Net   Gross
+      A           0.00    0.00       0.00         0.00    0.00%   0.00%
+      B           0.00    0.00       0.00         0.00    0.00%   0.00%
+      C           0.00    0.00       0.00  +157,250.00  +37.44%  37.44%
+
+      Feature  House  Rate
+      area      1850    85
+      """)
+  })
+}
+
+test "a slip in the index gets a warning, even without the grid" with scenarios {
+  with_tool(() => {
+    sales = """
+      id,date,price,condition
+      A,2026-11-10,420000,good
+      B,2026-11-10,400000,good
+      C,2026-11-10,410000,good
+      """
+    expect run_with_index(sales, "2026-11,200\n2026-12,20", "--minimum 3") == printed(0, """
+      Valuation date: 2026-12-15
+      Condition: good
+      Sales kept: 3 of 3 (minimum 3)
+      Warning: the largest gross adjustment kept is 90.00%, for B.
+
+      Lower quartile  40,000.00
+      Median          41,000.00
+      Upper quartile  42,000.00
+
+      Kept  Sold        Days       Price  x Index  x Condition   Adjusted  Weight  Running
+      B     2026-11-10    35  400,000.00   0.1000       1.0000  40,000.00  33.33%   33.33%
+      C     2026-11-10    35  410,000.00   0.1000       1.0000  41,000.00  33.33%   66.67%
+      A     2026-11-10    35  420,000.00   0.1000       1.0000  42,000.00  33.33%  100.00%
+      """)
+  })
+}
