@@ -179,7 +179,7 @@ fn compare_with_model(rows: [model.Row], options: model.Options, minimum: Int, s
     shown: List<Text> = section(ran.stdout, "Lower quartile").map(line => "{line}")
     expect shown == if has_value { model.range_lines(expected, options) } else { [] }
     expect section(ran.stdout, "Valuation")[2..].join("\n")
-      == model.count_lines(rows, expected, minimum).join("\n")
+      == model.count_lines(rows, expected, options, minimum).join("\n")
     expect ran.stdout.count("Warning") == section(ran.stdout, "Valuation").size - 3
     expect table_rows(ran.stdout, "Kept") == model.kept_lines(rows, expected, has_value)
     expect table_rows(ran.stdout, "Excluded") == model.excluded_lines(rows, expected)

@@ -151,14 +151,33 @@ pub fn answer(rows: [Row], options: Options) -> Answer {
 }
 
 // The report's first section, from its "Sales kept" line on.
-pub fn count_lines(rows: [Row], found: Answer, minimum: Int) -> List<Text> {
+pub fn count_lines(rows: [Row], found: Answer, options: Options, minimum: Int) -> List<Text> {
   var lines: List<Text> = ["Sales kept: {found.kept.size} of {rows.size} (minimum {minimum})"]
+  if found.kept.size < minimum { return lines }
+
   prices = found.prices.values().sorted()
-  if prices.size >= minimum and prices[prices.size - 1] > 2 * prices[0] {
+  if prices[prices.size - 1] > 2 * prices[0] {
     lines.push("Warning: the highest adjusted price kept is more than twice the lowest.")
   }
 
+  most_adjusted =
+    found.kept.sorted_by(at => (-scaled_gross(rows[at], options), found.prices[at], "s{at}"))[0]
+  scaled = scaled_gross(rows[most_adjusted], options)
+  if options.limit is none and 4 * scaled > common_price * parts {
+    gross = fixed(scaled, common_price * parts / 100, 2)
+    lines.push("Warning: the largest gross adjustment kept is {gross}%, for s{most_adjusted}.")
+  }
+
   lines
+}
+
+// Every price divides this.
+const common_price = 12_600
+
+// A kept sale's gross adjustment, scaled to the common price.
+fn scaled_gross(row: Row, options: Options) -> Int {
+  found = amounts(row, options) else panic("it was adjusted")
+  found.sum(amount => amount.abs()) * (common_price / row.price.amount)
 }
 
 // The three lines of the value range, exactly as they're printed.
