@@ -30,8 +30,10 @@
 9. My numbers are read exactly, and are rounded only to be printed, to the nearest.
 10. A lone quote typed as a ditto mark never makes a sale vanish, or gives it another sale's figures.
 11. The names of the columns that the run doesn't use never change the report.
-12. I'm warned exactly when my value rests on prices more than a factor of two apart, and the warning
-    changes nothing else.
+12. Each warning appears exactly when there's a value and its rule holds, and changes nothing else.
+    - The kept prices are more than a factor of two apart.
+    - I gave no gross limit, and a kept sale's exact gross adjustment is over 25%. It names the sale
+      with the largest, and of equals, the first in the Kept table.
 13. A kept sale's price and its grid amounts add up to exactly its adjusted price, before rounding,
     and each amount is the one that README.md describes.
 14. No value rests on a sale that's over my gross limit, or that lacks a figure for one of my
@@ -43,7 +45,7 @@
     rounded to the step at all.
 17. Every figure that my step changed shows the quartile that it came from, and no other has a note.
 18. The step changes nothing but the three lines of the value range: not the sales that are kept, the
-    tables, the warning or the exit code.
+    tables, the warnings or the exit code.
 
 ## Other rules
 - Ids, conditions, features and column names are compared without regard to case, surrounding spaces

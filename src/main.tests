@@ -1048,3 +1048,17 @@ test "a slip in the index gets a warning, even without the grid" with scenarios 
       """)
   })
 }
+
+test "a large gross gets no warning under the user's own limit, or with no value" with scenarios {
+  with_tool(() => {
+    write_market("id,date,price,condition,seller paid\nA,2026-06-01,300000,good,90000\n")
+    warned = run_command("{usual} --minimum 1 {seller_paid}")
+    warning = "Warning: the largest gross adjustment kept is 30.00%, for A.\n"
+    expect warned.stdout.contains(warning)
+    expect run_command("{usual} --minimum 1 {seller_paid} --max-gross 30")
+      == CommandResult { ..warned, stdout: warned.stdout.replace(warning, "") }
+
+    declined = run_command("{usual} --minimum 2 {seller_paid}")
+    expect declined.exit_code == 1 and not declined.stdout.contains("Warning")
+  })
+}

@@ -9,8 +9,6 @@ import ./quartiles
 import ./rounding { Figure, Step }
 import ./valuation { Appraisal, Estimate, Exclusion, Policy, Reason }
 
-const wide_warning = "Warning: the highest adjusted price kept is more than twice the lowest.\n"
-
 pub fn render(
   appraisal: Appraisal,
   house: House,
@@ -48,14 +46,28 @@ fn summary(appraisal: Appraisal, house: House, policy: Policy, step: Step?) -> T
   heading = "Valuation date: {house.valuation_date}\nCondition: {condition}\n"
     + "Sales kept: {appraisal.kept.size} of {supplied} (minimum {policy.minimum})\n"
   estimate = appraisal.estimate else return "{heading}\nNo value: too few sales remain.\n"
-  warning = if estimate.is_wide { wide_warning } else { "" }
   rows: List<List<Text>> = [
     figure_cells("Lower quartile", Figure.of(estimate.quartiles.lower, step, estimate.points)),
     figure_cells("Median", Figure.of(estimate.quartiles.median, step, estimate.points)),
     figure_cells("Upper quartile", Figure.of(estimate.quartiles.upper, step, estimate.points)),
   ]
 
-  "{heading}{warning}\n{unicode.format_table(rows, [:left, :right])}"
+  "{heading}{warnings(estimate)}\n{unicode.format_table(rows, [:left, :right])}"
+}
+
+fn warnings(estimate: Estimate) -> Text {
+  var found = List<Text>()
+  if estimate.is_wide {
+    found.push("the highest adjusted price kept is more than twice the lowest")
+  }
+
+  if estimate.large_gross is some(large) {
+    gross = large.percent.to_fixed(2)
+    found.push("the largest gross adjustment kept is {gross}%, for {large.comparable.sale.id}")
+  }
+
+  // As a table of one column, so that an id is made safe to print just as in the Kept table.
+  unicode.format_table(found.map(warning => ["Warning: {warning}."]), [:left])
 }
 
 fn figure_cells(label: Str, figure: Figure) -> List<Text> {

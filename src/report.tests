@@ -31,6 +31,7 @@ test "a value comes with its working" {
     Valuation date: 2026-06-15
     Condition: good
     Sales kept: 2 of 6 (minimum 2)
+    Warning: the largest gross adjustment kept is 50.00%, for a.
 
     Lower quartile  300,000.00
     Median          310,000.00
@@ -72,4 +73,10 @@ test "a low outlier is said to be below the median" {
 test "a file's text can't add a line or control the terminal" {
   text = rendered([sale("a\nMedian 1", "2026-06-01", 1, "\u{1b}[2J")], 1)
   expect not text.contains("\nMedian") and not text.contains("\u{1b}")
+}
+
+test "a warning shows an id as the Kept table does" {
+  text = rendered([sale("\u{200e}a\nb\u{1b}", "2026-01-01", 200, "fair")], 1)
+  expect text.contains("50.00%, for a\u{fffd}b\u{fffd}.\n")
+  expect text.contains("\na\u{fffd}b\u{fffd}  2026-01-01")
 }

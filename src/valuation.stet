@@ -6,6 +6,7 @@ import ./adjustment {
   Comparable, House, Market, Obstacle, Sale, can_adjust, is_adjusted, is_covered, is_usable,
 }
 import ./fraction { Fraction, Positive, has_same_value }
+import ./gross { LargeGross }
 import ./matching { values_match }
 import ./outliers { Fence, is_fence_of, is_outside, is_same_fence }
 import ./quartiles { Point, Quartiles, are_quartiles }
@@ -18,9 +19,12 @@ pub data Policy { minimum: Minimum, half_weight_age: HalfWeightAge, max_gross: P
 pub type Reason = cannot_adjust(Obstacle) | outlier(price: Fraction, fence: Fence)
 pub data Exclusion { sale: Sale, reason: Reason }
 
-// There's a point for each sale that was kept, in the same order. It's wide if the highest of their
-// prices is more than twice the lowest.
-pub data Estimate { points: List<Point>, quartiles: Quartiles, is_wide: Bool }
+pub data Estimate {
+  points: List<Point>,  // one for each sale that was kept, in the same order
+  quartiles: Quartiles,
+  is_wide: Bool,             // whether the highest of their prices is more than twice the lowest
+  large_gross: LargeGross?,  // always none if the user set a limit
+}
 
 // It has no estimate if too few sales were kept.
 pub data Appraisal { kept: List<Comparable>, excluded: List<Exclusion>, estimate: Estimate? }
@@ -244,6 +248,7 @@ fn weigh(kept: [Comparable], house: House, policy: Policy) -> Estimate {
     points,
     quartiles: Quartiles.of(points),
     is_wide: spread.is_wide(kept.map(each => each.price)),
+    large_gross: if policy.max_gross is none { LargeGross.among(kept, house) } else { none },
   }
 }
 
