@@ -1062,3 +1062,69 @@ test "a large gross gets no warning under the user's own limit, or with no value
     expect declined.exit_code == 1 and not declined.stdout.contains("Warning")
   })
 }
+
+test "old sales that outvote the recent ones get a warning" with scenarios {
+  with_tool(() => {
+    sales = """
+      id,date,price,condition
+      A,2016-12-01,148000,good
+      B,2016-12-01,149000,good
+      C,2016-12-01,150000,good
+      D,2016-12-01,151000,good
+      E,2026-12-01,345000,good
+      F,2026-12-01,350000,good
+      G,2026-12-01,355000,good
+      """
+    expect run_with_index(sales, "2016-12,100\n2026-12,200", "--minimum 3") == printed(0, """
+      Valuation date: 2026-12-15
+      Condition: good
+      Sales kept: 4 of 7 (minimum 3)
+      Warning: the largest gross adjustment kept is 100.00%, for A.
+      Warning: the outliers would have outweighed the sales that were kept.
+
+      Lower quartile  297,000.00
+      Median          299,000.00
+      Upper quartile  301,000.00
+
+      Kept  Sold        Days       Price  x Index  x Condition    Adjusted  Weight  Running
+      A     2016-12-01  3666  148,000.00   2.0000       1.0000  296,000.00  25.00%   25.00%
+      B     2016-12-01  3666  149,000.00   2.0000       1.0000  298,000.00  25.00%   50.00%
+      C     2016-12-01  3666  150,000.00   2.0000       1.0000  300,000.00  25.00%   75.00%
+      D     2016-12-01  3666  151,000.00   2.0000       1.0000  302,000.00  25.00%  100.00%
+
+      Excluded  Sold             Price  Why
+      E         2026-12-01  345,000.00  outlier: adjusts to 345,000.00, more than 30,200.00 above 302,000.00
+      F         2026-12-01  350,000.00  outlier: adjusts to 350,000.00, more than 30,200.00 above 302,000.00
+      G         2026-12-01  355,000.00  outlier: adjusts to 355,000.00, more than 30,200.00 above 302,000.00
+      """)
+  })
+}
+
+test "there's no warning at exactly equal weight, or at a gross of exactly 25%" with scenarios {
+  with_tool(() => {
+    sales = """
+      id,date,price,condition
+      A,2026-06-18,240000,good
+      B,2026-06-18,244000,good
+      C,2026-12-15,400000,good
+      D,2026-12-15,400000,odd
+      """
+    expect run_with_index(sales, "2026-06,160\n2026-12,200", "--minimum 2") == printed(0, """
+      Valuation date: 2026-12-15
+      Condition: good
+      Sales kept: 2 of 4 (minimum 2)
+
+      Lower quartile  300,000.00
+      Median          302,500.00
+      Upper quartile  305,000.00
+
+      Kept  Sold        Days       Price  x Index  x Condition    Adjusted  Weight  Running
+      A     2026-06-18   180  240,000.00   1.2500       1.0000  300,000.00  50.00%   50.00%
+      B     2026-06-18   180  244,000.00   1.2500       1.0000  305,000.00  50.00%  100.00%
+
+      Excluded  Sold             Price  Why
+      C         2026-12-15  400,000.00  outlier: adjusts to 400,000.00, more than 30,500.00 above 305,000.00
+      D         2026-12-15  400,000.00  no factor for the condition "odd"
+      """)
+  })
+}
