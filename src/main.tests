@@ -207,6 +207,22 @@ test "it agrees with the model under any of the grid's options and any step too"
   compare_with_model(rows, options, minimum, seed)
 }
 
+fn plain_row(sold: model.Sold, price: model.Price) -> model.Row {
+  model.Row { sold, price, kind: :good, paid: :blank, area: :same, wear: :same }
+}
+
+// Rows that are drawn freely seldom have outliers of much weight.
+test "it agrees with the model when a few sales of any age are far from the rest" (
+  most: [model.Sold; 5],
+  low: model.Sold,
+  high: model.Sold,
+  minimum: SmallMinimum,
+  seed: u64,
+) with scenarios {
+  rows = most.map(sold => plain_row(sold, :usual)) + [plain_row(low, :low), plain_row(high, :wild)]
+  compare_with_model(rows, model.Options {}, minimum, seed)
+}
+
 fn without_range(ran: CommandResult) -> CommandResult {
   range = section(ran.stdout, "Lower quartile")
   others = ran.stdout.lines().filter(line => not range.has(line))

@@ -168,6 +168,11 @@ pub fn count_lines(rows: [Row], found: Answer, options: Options, minimum: Int) -
     lines.push("Warning: the largest gross adjustment kept is {gross}%, for s{most_adjusted}.")
   }
 
+  outliers = found.reasons.keys().filter(at => found.reasons[at].starts_with("outlier"))
+  if outliers.sum(at => rows[at].sold.weight) > found.kept.sum(at => rows[at].sold.weight) {
+    lines.push("Warning: the outliers would have outweighed the sales that were kept.")
+  }
+
   lines
 }
 
