@@ -34,6 +34,8 @@
     - The kept prices are more than a factor of two apart.
     - I gave no gross limit, and a kept sale's exact gross adjustment is over 25%. It names the sale
       with the largest, and of equals, the first in the Kept table.
+    - The outliers, weighed by age as if they'd been kept, together weigh more than the kept sales.
+      That's compared exactly, and sales that were excluded for other reasons play no part.
 13. A kept sale's price and its grid amounts add up to exactly its adjusted price, before rounding,
     and each amount is the one that README.md describes.
 14. No value rests on a sale that's over my gross limit, or that lacks a figure for one of my

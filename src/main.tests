@@ -1144,3 +1144,24 @@ test "there's no warning at exactly equal weight, or at a gross of exactly 25%" 
       """)
   })
 }
+
+test "all three warnings come in order, and only with a value" with scenarios {
+  with_tool(() => {
+    sales = """
+      id,date,price,condition
+      A,2016-12-01,50000,good
+      B,2016-12-01,110000,good
+      C,2026-12-01,900000,good
+      """
+    levels = "2016-12,100\n2026-12,200"
+    expect section(run_with_index(sales, levels, "--minimum 2").stdout, "Valuation")[2..] == [
+      "Sales kept: 2 of 3 (minimum 2)",
+      "Warning: the highest adjusted price kept is more than twice the lowest.",
+      "Warning: the largest gross adjustment kept is 100.00%, for A.",
+      "Warning: the outliers would have outweighed the sales that were kept.",
+    ]
+
+    declined = run_with_index(sales, levels, "--minimum 3")
+    expect declined.exit_code == 1 and not declined.stdout.contains("Warning")
+  })
+}

@@ -22,13 +22,7 @@ pub fn weights(ages: [Age], half_weight_age: HalfWeightAge) -> List<Weight> {
     every j, older in result { (ages[i] < ages[j]) == (newer.value() > older.value()) }
   }
 
-  var scale = Nat.from_u64(1)
-  for at, age in ages {
-    invariant every done in ages[..at] { scale.value() % (half_weight_age + done) == 0 }
-
-    scale = least_common_multiple(scale, half_weight_age + age)
-  }
-
+  scale = common_scale(ages, half_weight_age)
   var found = List<Weight>()
   for at, age in ages {
     invariant found.size == at
@@ -40,6 +34,36 @@ pub fn weights(ages: [Age], half_weight_age: HalfWeightAge) -> List<Weight> {
   }
 
   found
+}
+
+// Whether sales of these `ages` together weigh more than sales of the `others`.
+pub fn outweigh(ages: [Age], others: [Age], half_weight_age: HalfWeightAge) -> Bool {
+  if ages.is_empty() { return false }  // This saves weighing the others.
+
+  scale = common_scale(ages + others, half_weight_age)
+  total(ages, half_weight_age, scale).compare(total(others, half_weight_age, scale)) > 0
+}
+
+fn total(ages: [Age], half_weight_age: HalfWeightAge, scale: Nat) -> Nat {
+  var sum = Nat.zero()
+  for age in ages { sum = sum.add(divide(scale, half_weight_age + age).quotient) }
+
+  sum
+}
+
+// The least number that H + age divides, for each of the ages.
+fn common_scale(ages: [Age], half_weight_age: HalfWeightAge) -> Nat {
+  claim result.value() > 0
+  claim every age in ages { result.value() % (half_weight_age + age) == 0 }
+
+  var scale = Nat.from_u64(1)
+  for at, age in ages {
+    invariant every done in ages[..at] { scale.value() % (half_weight_age + done) == 0 }
+
+    scale = least_common_multiple(scale, half_weight_age + age)
+  }
+
+  scale
 }
 
 fn least_common_multiple(a: Nat, b: Divisor) -> Nat {

@@ -18,3 +18,15 @@ test "weights stay exact when they outgrow a machine word" {
   expect found[0].bit_length() > 64
   for age, weight in found { expect weight.mul(Nat.from_u64(u64(1 + age))) == found[0] }
 }
+
+test "weights of 1/2, 1/3 and 1/6 exactly balance a weight of 1" {
+  expect not outweigh([0], [1, 2, 5], 1) and not outweigh([1, 2, 5], [0], 1)
+  expect outweigh([0], [1, 2, 6], 1)
+  expect not outweigh([], [0], 1)
+}
+
+test "the least difference in weight is enough" {
+  // These differ by about one part in 10^21.
+  expect outweigh([0, 2, 2, 2], [1, 1, 1, 3], 7_000_000)
+  expect not outweigh([1, 1, 1, 3], [0, 2, 2, 2], 7_000_000)
+}

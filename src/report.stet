@@ -66,6 +66,10 @@ fn warnings(estimate: Estimate) -> Text {
     found.push("the largest gross adjustment kept is {gross}%, for {large.comparable.sale.id}")
   }
 
+  if estimate.is_outweighed {
+    found.push("the outliers would have outweighed the sales that were kept")
+  }
+
   // As a table of one column, so that an id is made safe to print just as in the Kept table.
   unicode.format_table(found.map(warning => ["Warning: {warning}."]), [:left])
 }

@@ -24,6 +24,7 @@ pub data Estimate {
   quartiles: Quartiles,
   is_wide: Bool,             // whether the highest of their prices is more than twice the lowest
   large_gross: LargeGross?,  // always none if the user set a limit
+  is_outweighed: Bool,       // whether the outliers would have weighed more than the kept sales
 }
 
 // It has no estimate if too few sales were kept.
@@ -190,7 +191,7 @@ pub fn appraise(sales: [Sale], house: House, market: Market, policy: Policy) -> 
 
   kept = without_outliers(adjusted, edit excluded)
   if kept.size < policy.minimum { return Appraisal { kept, excluded, estimate: none } }
-  estimate = weigh(kept, house, policy)
+  estimate = weigh(kept, excluded, house, policy)
   Appraisal { kept, excluded, estimate }
 }
 
@@ -237,7 +238,7 @@ fn without_outliers(adjusted: [Comparable], edit excluded: List<Exclusion>) -> L
   kept
 }
 
-fn weigh(kept: [Comparable], house: House, policy: Policy) -> Estimate {
+fn weigh(kept: [Comparable], excluded: [Exclusion], house: House, policy: Policy) -> Estimate {
   proved require kept.size > 0
   claim is_estimate_of(result, kept, house, policy)
 
@@ -249,7 +250,17 @@ fn weigh(kept: [Comparable], house: House, policy: Policy) -> Estimate {
     quartiles: Quartiles.of(points),
     is_wide: spread.is_wide(kept.map(each => each.price)),
     large_gross: if policy.max_gross is none { LargeGross.among(kept, house) } else { none },
+    is_outweighed: recency.outweigh(outlier_ages(excluded, house), ages, policy.half_weight_age),
   }
+}
+
+fn outlier_ages(excluded: [Exclusion], house: House) -> List<Age> {
+  var ages = List<Age>()
+  for exclusion in excluded {
+    if exclusion.reason is :outlier(_, _) { ages.push(age(exclusion.sale, house)) }
+  }
+
+  ages
 }
 
 pub fn age(sale: Sale, house: House) -> Age {
