@@ -1165,3 +1165,79 @@ test "all three warnings come in order, and only with a value" with scenarios {
     expect declined.exit_code == 1 and not declined.stdout.contains("Warning")
   })
 }
+
+test "an outer quartile is rounded inward when it has to be, and says so" with scenarios {
+  with_tool(() => {
+    sales = """
+      id,date,price,condition
+      A,2026-12-01,401250.75,good
+      B,2026-12-01,415600,good
+      C,2026-12-01,428700.40,good
+      """
+    expect run_with_index(sales, "2026-12,200", "--minimum 3 --round-to 1000") == printed(0, """
+      Valuation date: 2026-12-15
+      Condition: good
+      Sales kept: 3 of 3 (minimum 3)
+
+      Lower quartile  402,000.00  rounded from 401,250.75, staying within the kept prices
+      Median          416,000.00  rounded from 415,600.00
+      Upper quartile  428,000.00  rounded from 428,700.40, staying within the kept prices
+
+      Kept  Sold        Days       Price  x Index  x Condition    Adjusted  Weight  Running
+      A     2026-12-01    14  401,250.75   1.0000       1.0000  401,250.75  33.33%   33.33%
+      B     2026-12-01    14  415,600.00   1.0000       1.0000  415,600.00  33.33%   66.67%
+      C     2026-12-01    14  428,700.40   1.0000       1.0000  428,700.40  33.33%  100.00%
+      """)
+  })
+}
+
+test "the only multiple may be a kept price, and then even halfway goes down" with scenarios {
+  with_tool(() => {
+    sales = """
+      id,date,price,condition
+      A,2026-12-01,400000,good
+      B,2026-12-01,400500,good
+      C,2026-12-01,400900,good
+      """
+    expect run_with_index(sales, "2026-12,200", "--minimum 3 --round-to 1000") == printed(0, """
+      Valuation date: 2026-12-15
+      Condition: good
+      Sales kept: 3 of 3 (minimum 3)
+
+      Lower quartile  400,000.00
+      Median          400,000.00  rounded from 400,500.00, staying within the kept prices
+      Upper quartile  400,000.00  rounded from 400,900.00, staying within the kept prices
+
+      Kept  Sold        Days       Price  x Index  x Condition    Adjusted  Weight  Running
+      A     2026-12-01    14  400,000.00   1.0000       1.0000  400,000.00  33.33%   33.33%
+      B     2026-12-01    14  400,500.00   1.0000       1.0000  400,500.00  33.33%   66.67%
+      C     2026-12-01    14  400,900.00   1.0000       1.0000  400,900.00  33.33%  100.00%
+      """)
+  })
+}
+
+test "with no multiple within the kept prices, each figure says why it isn't rounded"
+    with scenarios {
+  with_tool(() => {
+    sales = """
+      id,date,price,condition
+      A,2026-12-01,421100,good
+      B,2026-12-01,421500,good
+      C,2026-12-01,421995.60,good
+      """
+    expect run_with_index(sales, "2026-12,200", "--minimum 3 --round-to 1000") == printed(0, """
+      Valuation date: 2026-12-15
+      Condition: good
+      Sales kept: 3 of 3 (minimum 3)
+
+      Lower quartile  421,100.00  not rounded: no multiple is within the kept prices
+      Median          421,500.00  not rounded: no multiple is within the kept prices
+      Upper quartile  421,995.60  not rounded: no multiple is within the kept prices
+
+      Kept  Sold        Days       Price  x Index  x Condition    Adjusted  Weight  Running
+      A     2026-12-01    14  421,100.00   1.0000       1.0000  421,100.00  33.33%   33.33%
+      B     2026-12-01    14  421,500.00   1.0000       1.0000  421,500.00  33.33%   66.67%
+      C     2026-12-01    14  421,995.60   1.0000       1.0000  421,995.60  33.33%  100.00%
+      """)
+  })
+}
