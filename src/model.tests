@@ -188,24 +188,29 @@ fn scaled_gross(row: Row, options: Options) -> Int {
 // The three lines of the value range, exactly as they're printed.
 pub fn range_lines(found: Answer, options: Options) -> List<Text> {
   figures = found.quartiles.map(quartile => reported(quartile, found.prices.values(), options))
-  width = figures.map(figure => money(figure).size).max() else panic("there are three")
+  width = figures.map(((figure, _)) => money(figure).size).max() else panic("there are three")
   var lines = List<Text>()
   for at, label in ["Lower quartile", "Median        ", "Upper quartile"] {
-    (figure, quartile) = (figures[at], found.quartiles[at])
-    note = if figure == quartile { "" } else { "  rounded from {money(quartile)}" }
-    lines.push("{label}  {money(figure).pad_start(width)}{note}")
+    (figure, note) = figures[at]
+    lines.push("{label}  {money(figure).pad_start(width)}  {note}".trim_end())
   }
 
   lines
 }
 
-fn reported(quartile: Int, prices: [Int], options: Options) -> Int {
-  step = options.step else return quartile
-  below = quartile - quartile % (step.size * parts)
-  above = below + step.size * parts
-  nearest = if quartile - below < above - quartile { below } else { above }
+// Returns a figure and its note, by trying every multiple up to the first that's above the prices.
+fn reported(quartile: Int, prices: [Int], options: Options) -> (Int, Text) {
+  step = options.step else return (quartile, "")
   sorted = prices.sorted()
-  if sorted[0] <= nearest <= sorted[sorted.size - 1] { nearest } else { quartile }
+  (lowest, highest, size) = (sorted[0], sorted[sorted.size - 1], step.size * parts)
+  nearest_first = List
+    .filled_by(highest / size + 2, count => count * size)
+    .sorted_by(multiple => ((multiple - quartile).abs(), -multiple))
+  rank = nearest_first.find_where(multiple => lowest <= multiple <= highest)
+    else return (quartile, "not rounded: no multiple is within the kept prices")
+  if nearest_first[rank] == quartile { return (quartile, "") }
+  why = if rank > 0 { ", staying within the kept prices" } else { "" }
+  (nearest_first[rank], "rounded from {money(quartile)}{why}")
 }
 
 // The report's table of kept sales, with one space between cells.

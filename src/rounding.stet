@@ -31,6 +31,14 @@ spec fn is_in_range(amount: Rational, points: [Point]) -> Bool {
     and any point in points { not amount.is_above(point.price.value()) }
 }
 
+spec fn is_allowed(amount: Int, step: Step, points: [Point]) -> Bool {
+  amount % step == 0 and is_in_range(whole(amount), points)
+}
+
+spec fn has_multiple(step: Step, points: [Point]) -> Bool {
+  any amount: Int { is_allowed(amount, step, points) }
+}
+
 spec fn is_reported_as(amount: Fraction, quartile: Fraction, step: Step?, points: [Point]) -> Bool {
   if step is some(size) and is_in_range(whole(nearest(quartile, size)), points) {
     amount.value() == whole(nearest(quartile, size))
@@ -43,6 +51,13 @@ spec fn is_reported_as(amount: Fraction, quartile: Fraction, step: Step?, points
 // nearest multiple is outside those of `points`.
 pub fn Figure.of(quartile: Fraction, step: Step?, points: [Point]) -> Figure {
   claim is_reported_as(result.amount, quartile, step, points)
+
+  // The cents are never left on when there's a multiple to go to.
+  claim if step is some(size)
+      and is_in_range(quartile.value(), points)
+      and has_multiple(size, points) {
+    result.amount.bottom() == 1 and result.amount.top() % size == 0
+  }
 
   // A figure says where it came from exactly when it was changed.
   claim (result.rounded_from is none) == has_same_value(result.amount, quartile)
