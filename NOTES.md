@@ -1,14 +1,7 @@
 # Notes
 
 ## Open questions
-- **May `--round-to` take a figure outside the prices of the sales that were used?** The ticket asks
-  for the nearest multiple, and calls the result the value range. Rule 7 keeps that range within those
-  prices, and the ticket doesn't name it. They clash when the nearest multiple is below the lowest
-  adjusted price kept or above the highest: one sale at 421,995.60 would be valued at 422,000.00 with a
-  step of 1000, and at 0.00 with a step of 1000000. For now rule 7 wins, and just that figure is left
-  as it was, with no note. With only a few sales that's common, since the outer quartiles are then
-  often the lowest and highest prices. If you want it rounded anyway, rule 7 has to be about the
-  quartiles before rounding.
+None.
 
 ## Rules that must always hold
 1. I never get a value from fewer sales than my minimum, and I always get one from that many.
@@ -43,9 +36,12 @@
 15. With no concessions and no limit, a house that matches every sale in every feature gets the value
     that it gets with no features.
 16. A figure is rounded to my step once, from the exact quartile, and never from its printed cents.
-    It's the nearest multiple, and exactly halfway goes up. If that would break rule 7, it isn't
-    rounded to the step at all.
-17. Every figure that my step changed shows the quartile that it came from, and no other has a note.
+    It's the nearest multiple that's within the kept sales' exact adjusted prices, ends included, and
+    of two that are as near, the higher. So if any multiple is within them, all three figures are
+    multiples. If none is, all three stay as they were.
+17. Every figure that my step changed shows the quartile that it came from, and says so if the kept
+    prices ruled out plain rounding. If no multiple is within them, each figure says that. A quartile
+    that's already a multiple has no note.
 18. The step changes nothing but the three lines of the value range: not the sales that are kept, the
     tables, the warnings or the exit code.
 

@@ -118,18 +118,25 @@ first example has
     Upper quartile  422,000.00  rounded from 422,289.31
 
 A figure that was changed has a note of its quartile, so that you can trace it to the Kept table. One
-that's exactly as it was has none. Both go by the exact quartile, and not by its cents, so with a step
+that's already a multiple has none. Both go by the exact quartile, and not by its cents, so with a step
 of 1000, 300,499.996 is shown as `300,000.00  rounded from 300,500.00`, and 307,999.996 as
 `308,000.00  rounded from 308,000.00`.
 
-**A figure is never rounded to outside the kept sales' adjusted prices.** If its nearest multiple is
-below the lowest of them or above the highest, that figure is left as it was, with no note. That's
-common when few sales are kept, and a value from a single sale is never changed. The example's lowest
-price is 413,164.50, which rules out 410,000. So with `--round-to 10000`, it has
+**A figure is never rounded to outside the kept sales' adjusted prices.** It goes to the nearest
+multiple that's within those exact prices, ends included. If that isn't the one that plain rounding
+gives, the note says so. The example's lowest price is 413,164.50, which rules out 410,000. So with
+`--round-to 10000`, it has
 
-    Lower quartile  414,602.53
+    Lower quartile  420,000.00  rounded from 414,602.53, staying within the kept prices
     Median          420,000.00  rounded from 421,995.60
     Upper quartile  420,000.00  rounded from 422,289.31
+
+If no multiple at all is within those prices, the three figures stay as they were. With
+`--round-to 100000`, it has
+
+    Lower quartile  414,602.53  not rounded: no multiple is within the kept prices
+    Median          421,995.60  not rounded: no multiple is within the kept prices
+    Upper quartile  422,289.31  not rounded: no multiple is within the kept prices
 
 ## The files
 

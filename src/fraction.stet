@@ -120,6 +120,16 @@ pub fn Fraction.is_below(self, other: Fraction) -> Bool {
   @numerator.mul(other.denominator).compare(other.numerator.mul(@denominator)) < 0
 }
 
+pub fn Fraction.plus(self, other: Fraction) -> Fraction {
+  claim result.top() == @top() * other.bottom() + other.top() * @bottom()
+  claim result.bottom() == @bottom() * other.bottom()
+
+  Fraction {
+    numerator: @numerator.mul(other.denominator).add(other.numerator.mul(@denominator)),
+    denominator: @denominator.mul(other.denominator),
+  }
+}
+
 pub fn Fraction.times(self, other: Fraction) -> Fraction {
   claim result.top() == @top() * other.top() and result.bottom() == @bottom() * other.bottom()
 

@@ -62,7 +62,7 @@ test "the examples print what README.md shows" with scenarios {
       expect readme.contains("prints\n\n{indented.join("\n")}\n\n{next_words}")
     }
 
-    for step in [1000, 10_000] {
+    for step in [1000, 10_000, 100_000] {
       ran = run_command("{files} --date 2026-12-15 --condition good --minimum 3 --round-to {step}")
       range = section(ran.stdout, "Lower quartile").join("\n    ")
       expect readme.contains(" has\n\n    {range}\n\n")
@@ -966,17 +966,20 @@ test "a step has no effect when there's no value" with scenarios {
 test "a step never takes the range outside the kept prices" with scenarios {
   with_tool(() => {
     lone = sold_today(["421995.60"])
+    plain = run_in_december(lone, "--minimum 1")
+    noted =
+      plain.stdout.replace(".60\n", ".60  not rounded: no multiple is within the kept prices\n")
     for step in [1, 1000, 1_000_000] {
       expect run_in_december(lone, "--minimum 1 --round-to {step}")
-        == run_in_december(lone, "--minimum 1")
+        == CommandResult { ..plain, stdout: noted }
     }
 
-    // The two outliers don't widen the room, and the median is still rounded.
+    // The two outliers don't widen the room.
     sales = sold_today(["300400", "305200", "309600", "1000", "900000"])
     expect section(run_in_december(sales, "--minimum 3 --round-to 1000").stdout, "Lower") == [
-      "Lower quartile  300,400.00",
+      "Lower quartile  301,000.00  rounded from 300,400.00, staying within the kept prices",
       "Median          305,000.00  rounded from 305,200.00",
-      "Upper quartile  309,600.00",
+      "Upper quartile  309,000.00  rounded from 309,600.00, staying within the kept prices",
     ]
   })
 }

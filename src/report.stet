@@ -5,7 +5,7 @@ import unicode
 import ./adjustment { Comparable, Feature, House, Obstacle }
 import ./fraction { Fraction }
 import ./grid { Grid }
-import ./quartiles
+import ./quartiles { Point }
 import ./rounding { Figure, Step }
 import ./valuation { Appraisal, Estimate, Exclusion, Policy, Reason }
 
@@ -47,9 +47,9 @@ fn summary(appraisal: Appraisal, house: House, policy: Policy, step: Step?) -> T
     + "Sales kept: {appraisal.kept.size} of {supplied} (minimum {policy.minimum})\n"
   estimate = appraisal.estimate else return "{heading}\nNo value: too few sales remain.\n"
   rows: List<List<Text>> = [
-    figure_cells("Lower quartile", Figure.of(estimate.quartiles.lower, step, estimate.points)),
-    figure_cells("Median", Figure.of(estimate.quartiles.median, step, estimate.points)),
-    figure_cells("Upper quartile", Figure.of(estimate.quartiles.upper, step, estimate.points)),
+    figure_cells("Lower quartile", estimate.quartiles.lower, step, estimate.points),
+    figure_cells("Median", estimate.quartiles.median, step, estimate.points),
+    figure_cells("Upper quartile", estimate.quartiles.upper, step, estimate.points),
   ]
 
   "{heading}{warnings(estimate)}\n{unicode.format_table(rows, [:left, :right])}"
@@ -74,9 +74,16 @@ fn warnings(estimate: Estimate) -> Text {
   unicode.format_table(found.map(warning => ["Warning: {warning}."]), [:left])
 }
 
-fn figure_cells(label: Str, figure: Figure) -> List<Text> {
-  quartile = figure.rounded_from else return [label, money(figure.amount)]
-  [label, money(figure.amount), "rounded from {money(quartile)}"]
+fn figure_cells(label: Str, quartile: Fraction, step: Step?, points: [Point]) -> List<Text> {
+  figure = Figure.of(quartile, step, points)
+  note: Text = match figure.rounding {
+    :unchanged => return [label, money(figure.amount)]
+    :nearest => "rounded from {money(quartile)}"
+    :inward => "rounded from {money(quartile)}, staying within the kept prices"
+    :no_multiple => "not rounded: no multiple is within the kept prices"
+  }
+
+  [label, money(figure.amount), note]
 }
 
 // The sales are in order of adjusted price, so that a reader can follow the weight to each

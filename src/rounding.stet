@@ -8,8 +8,15 @@ import ./rational { Rational, whole }
 
 pub type Step = Int where 1 <= it <= 1_000_000
 
-// One figure of the value range. If the step changed it, it has the quartile that it came from.
-pub data Figure { amount: Fraction, rounded_from: Fraction? = none }
+// How a figure came from its quartile.
+pub type Rounding =
+  | unchanged  // There's no step, or the quartile is a multiple of it.
+  | nearest
+  | inward       // The nearest multiple is outside the prices, so it went the other way.
+  | no_multiple  // No multiple is within the prices, so it stayed as it was.
+
+// One figure of the value range.
+pub data Figure { amount: Fraction, rounding: Rounding }
 
 // The multiple of `step` that's nearest to `number`. Of two that are as near, it's the higher.
 spec fn nearest(number: Fraction, step: Step) -> Int {
@@ -25,49 +32,98 @@ spec fn nearest_steps(number: Fraction, step: Step) -> Int {
   (2 * number.top() + step * number.bottom()).floor_div(2 * step * number.bottom())
 }
 
+// The multiple on the other side of `number` from its nearest.
+spec fn neighbor(number: Fraction, step: Step) -> Int {
+  claim result % step == 0 and result >= 0
+
+  plain = nearest(number, step)
+  if whole(plain).is_above(number.value()) { plain - step } else { plain + step }
+}
+
 // Whether `amount` is neither below all of the prices nor above them all.
 spec fn is_in_range(amount: Rational, points: [Point]) -> Bool {
   (any point in points { not point.price.value().is_above(amount) })
     and any point in points { not amount.is_above(point.price.value()) }
 }
 
-spec fn is_allowed(amount: Int, step: Step, points: [Point]) -> Bool {
-  amount % step == 0 and is_in_range(whole(amount), points)
+spec fn is_multiple(amount: Rational, step: Step) -> Bool {
+  amount.bottom == 1 and amount.top % step == 0
+}
+
+// The amount is a Rational, since an `any` or an `every` over Ints would stop at 64 bits.
+spec fn is_allowed(amount: Rational, step: Step, points: [Point]) -> Bool {
+  opaque
+  is_multiple(amount, step) and is_in_range(amount, points)
 }
 
 spec fn has_multiple(step: Step, points: [Point]) -> Bool {
-  any amount: Int { is_allowed(amount, step, points) }
+  any amount: Rational { is_allowed(amount, step, points) }
+}
+
+// Whether `amount` is nearer to `number` than `other` is, or is as near and no lower.
+spec fn is_preferred(amount: Int, other: Int, number: Fraction) -> Bool {
+  opaque
+  gap = (amount * number.bottom() - number.top()).abs()
+  other_gap = (other * number.bottom() - number.top()).abs()
+  gap < other_gap or (gap == other_gap and amount >= other)
+}
+
+spec fn is_nearest_allowed(
+  amount: Rational,
+  quartile: Fraction,
+  step: Step,
+  points: [Point],
+) -> Bool {
+  is_allowed(amount, step, points) and every other: Rational {
+    if is_allowed(other, step, points) { is_preferred(amount.top, other.top, quartile) }
+  }
 }
 
 spec fn is_reported_as(amount: Fraction, quartile: Fraction, step: Step?, points: [Point]) -> Bool {
-  if step is some(size) and is_in_range(whole(nearest(quartile, size)), points) {
-    amount.value() == whole(nearest(quartile, size))
+  if step is some(size) and has_multiple(size, points) {
+    is_nearest_allowed(amount.value(), quartile, size, points)
   } else {
     identical(amount, quartile)
   }
 }
 
-// The value range may never leave the prices that it rests on. So a quartile stays as it is if its
-// nearest multiple is outside those of `points`.
-pub fn Figure.of(quartile: Fraction, step: Step?, points: [Point]) -> Figure {
-  claim is_reported_as(result.amount, quartile, step, points)
+spec fn rounding_of(quartile: Fraction, step: Step?, points: [Point]) -> Rounding {
+  size = step else return :unchanged
+  if not has_multiple(size, points) { return :no_multiple }
+  plain = whole(nearest(quartile, size))
+  if plain.equals(quartile.value()) { return :unchanged }
+  if is_in_range(plain, points) { :nearest } else { :inward }
+}
 
-  // The cents are never left on when there's a multiple to go to.
-  claim if step is some(size)
-      and is_in_range(quartile.value(), points)
-      and has_multiple(size, points) {
-    result.amount.bottom() == 1 and result.amount.top() % size == 0
+// The value range may never leave the prices that it rests on. So a quartile goes to the nearest
+// multiple that's within those of `points`.
+pub fn Figure.of(quartile: Fraction, step: Step?, points: [Point]) -> Figure {
+  // Every true quartile is in range, as `range_is_sound` shows.
+  claim if is_in_range(quartile.value(), points) {
+    is_reported_as(result.amount, quartile, step, points)
+      and result.rounding == rounding_of(quartile, step, points)
   }
 
-  // A figure says where it came from exactly when it was changed.
-  claim (result.rounded_from is none) == has_same_value(result.amount, quartile)
-  claim if result.rounded_from is some(source) { identical(source, quartile) }
+  size = step else return Figure { amount: quartile, rounding: :unchanged }
+  plain = nearest_multiple(quartile, size)
+  if is_within(plain, points) {
+    proof nearest_is_best(quartile, size, points)
+    is_exact = plain.distance(quartile).is_zero()
+    return Figure { amount: plain, rounding: if is_exact { :unchanged } else { :nearest } }
+  }
 
-  unchanged = Figure { amount: quartile }
-  multiple = nearest_multiple(quartile, step else return unchanged)
-  if not is_within(multiple, points) { return unchanged }
-  if multiple.distance(quartile).is_zero() { return Figure { amount: multiple } }
-  Figure { amount: multiple, rounded_from: quartile }
+  inward = step_toward(plain, quartile, size)
+  proof neighbor_is_next_best(quartile, size, points)
+  if is_within(inward, points) { return Figure { amount: inward, rounding: :inward } }
+  Figure { amount: quartile, rounding: :no_multiple }
+}
+
+fn step_toward(multiple: Fraction, number: Fraction, step: Step) -> Fraction {
+  proved require multiple.value() == whole(nearest(number, step))
+  claim result.value() == whole(neighbor(number, step))
+
+  size = Fraction(u64(step))
+  if number.is_below(multiple) { multiple.distance(size) } else { multiple.plus(size) }
 }
 
 fn nearest_multiple(number: Fraction, step: Step) -> Fraction {
@@ -98,6 +154,10 @@ fn is_within(amount: Fraction, points: [Point]) -> Bool {
 // on.
 pub proof fn range_is_sound(points: [Point], exact: Quartiles, step: Step?) {
   require are_quartiles(points, exact)
+  claim every quartile in [exact.lower, exact.median, exact.upper] {
+    is_in_range(quartile.value(), points)
+  }
+
   claim if Figure.of(exact.lower, step, points) returns lower
       and Figure.of(exact.median, step, points) returns median
       and Figure.of(exact.upper, step, points) returns upper {
@@ -107,7 +167,17 @@ pub proof fn range_is_sound(points: [Point], exact: Quartiles, step: Step?) {
       and any point in points { difference(upper.amount, point.price) <= 0 }
   }
 
+  // If any multiple is within the prices, all three figures are multiples.
+  claim every quartile in [exact.lower, exact.median, exact.upper] {
+    if step is some(size)
+        and has_multiple(size, points)
+        and Figure.of(quartile, step, points) returns figure {
+      is_multiple(figure.amount.value(), size)
+    }
+  }
+
   quartiles.range_is_sound(points, exact)
+  quartiles_are_in_range(points, exact)
   if Figure.of(exact.lower, step, points) returns lower
       and Figure.of(exact.median, step, points) returns median
       and Figure.of(exact.upper, step, points) returns upper {

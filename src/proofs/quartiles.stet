@@ -128,7 +128,7 @@ proof fn midpoint_is_below_quartile(
   }
 }
 
-proof fn quartile_is_in_range(points: [Point], quarters: Int, answer: Fraction) {
+pub proof fn quartile_is_in_range(points: [Point], quarters: Int, answer: Fraction) {
   require is_quartile(points, quarters, answer)
   claim any point in points { difference(point.price, answer) <= 0 }
   claim any point in points { difference(answer, point.price) <= 0 }
