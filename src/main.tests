@@ -1244,3 +1244,14 @@ test "with no multiple within the kept prices, each figure says why it isn't rou
       """)
   })
 }
+
+test "the used column that's repeated first is named" with scenarios {
+  with_tool(() => {
+    sales = """
+      id,notes,date,price,condition,Notes,PRICE,Date
+      A,x,2026-12-01,300000,good,y,300000,2026-12-01
+      """
+    expect run_with_index(sales, "2026-12,200", "--minimum 1")
+      == bad_input("sales.csv, line 1: two columns have the same name: price")
+  })
+}
