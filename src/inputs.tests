@@ -246,15 +246,25 @@ const column_names = [
   "notes", "i d", "",
 ]
 
-test "added columns change nothing, unless one has a used column's name" (file: File, seed: u64) {
-  var rng = random.new(seed), grid = file.grid(), repeats_used_name = false
-  for _ in 0..rng.below(7) {
-    name = column_names[rng.below(column_names.size)]
-    add_column(edit grid, rng.below(grid[0].size + 1), "\"{respelled(name, edit rng)}\"")
-    if file.grid()[0].has(name) { repeats_used_name = true }
+fn first_repeat(columns: [Text]) -> Text? {
+  for at, column in columns {
+    if columns[..at].has(column) { return column }
+  }
 
-    if repeats_used_name {
-      expect mistake_in(() => { _ = file.read(typed(grid)) }) == "1: two columns have the same name"
+  none
+}
+
+test "added columns change nothing, unless one has a used column's name" (file: File, seed: u64) {
+  used = file.grid()[0]
+  var rng = random.new(seed), grid = file.grid(), plain_header = copy used
+  for _ in 0..rng.below(7) {
+    (name, place) = (column_names[rng.below(column_names.size)], rng.below(grid[0].size + 1))
+    add_column(edit grid, place, "\"{respelled(name, edit rng)}\"")
+    plain_header.insert(place, name)
+
+    if first_repeat(plain_header.filter(column => used.has(column))) is some(repeated) {
+      expect mistake_in(() => { _ = file.read(typed(grid)) })
+        == "1: two columns have the same name: {repeated}"
     } else {
       expect file.read(typed(grid)) == file.read(file.lines)
     }
