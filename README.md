@@ -141,7 +141,8 @@ If no multiple at all is within those prices, the three figures stay as they wer
 ## The files
 
 Each is UTF-8 CSV with a header. Rows and columns may be in any order, and other columns are ignored,
-even if they share a name. A column that's used can't be there twice.
+even if they share a name. A column that's used can't be there twice. The error names the one that's
+repeated first, reading from the left.
 
 | Option | Columns |
 |-|-|

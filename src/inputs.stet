@@ -141,7 +141,10 @@ fn column_positions(header: [Text], columns: [Text], line: Int) -> Map<Text, Int
   for at, cell in header {
     name = names.key(cell)
     if not columns.has(name) { continue }
-    if positions.has(name) { fail malformed(line, :duplicate_column) }
+    if positions.has(name) {
+      fail Mistake { line, message: "two columns have the same name: {name}" }
+    }
+
     positions[name] = at
   }
 

@@ -76,7 +76,8 @@ test "any kind of space may surround a column's name" {
 }
 
 test "a used column can't be there twice, but several columns may have no name" {
-  expect sales_mistake("id,date,price,condition, PRICE\n") == "1: two columns have the same name"
+  expect sales_mistake("id,date,price,condition, PRICE\n")
+    == "1: two columns have the same name: price"
   expect sales("id,,date,price,condition,\na,x,2026-01-01,1,good,y\n").size == 1
 }
 

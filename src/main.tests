@@ -413,7 +413,7 @@ test "an export may have two unused columns with one name" with scenarios {
 
     write_file("sales.csv", "id,date,price,condition,Price\nA,2026-06-01,300000,good,310000\n")
     expect run_command("{end_of_june} --minimum 1")
-      == bad_input("sales.csv, line 1: two columns have the same name")
+      == bad_input("sales.csv, line 1: two columns have the same name: price")
   })
 }
 
@@ -511,7 +511,7 @@ test "a bad concession or concession column stops the run" with scenarios {
     expect run_command("{usual} --minimum 1 {seller_paid}")
       == bad_input("sales.csv, line 1: the header has no column named seller paid")
     expect run_command("{usual} --minimum 1 --concessions credit")
-      == bad_input("sales.csv, line 1: two columns have the same name")
+      == bad_input("sales.csv, line 1: two columns have the same name: credit")
     for name in ["id", "Date", " price", "condition", "", " "] {
       expect run_command("{usual} --minimum 1 --concessions '{name}'")
         == bad_input("--concessions needs a column of its own, and can't use \"{name}\"")
@@ -567,7 +567,7 @@ test "a bad figure or feature column stops the run" with scenarios {
         `sales.csv, line 3: the area "1800 sq ft" isn't a plain number, such as 0 or 1234.5`,
       ),
       ("area,1800,100\ngarage,1,15000", "sales.csv, line 1: the header has no column named garage"),
-      ("lot,1,1", "sales.csv, line 1: two columns have the same name"),
+      ("lot,1,1", "sales.csv, line 1: two columns have the same name: lot"),
       ("area,1,1\nArea,2,2", `features.csv, line 3: the feature "Area" is listed twice`),
     ] {
       write_features(rows)
