@@ -134,6 +134,12 @@ spec fn is_estimate_of(
     and estimate.is_wide == spread.has_wide_pair(prices_of(kept))
 }
 
+spec fn flags_gross(estimate: Estimate, kept: [Comparable], house: House, policy: Policy) -> Bool {
+  opaque
+  if policy.max_gross is not none { return estimate.large_gross is none }
+  gross.is_largest(estimate.large_gross, kept, house)
+}
+
 // Fails with an Obstacle if the market has no index level or no factor for the house itself.
 pub fn appraise(sales: [Sale], house: House, market: Market, policy: Policy) -> Appraisal {
   claim succeeds == is_covered(house, market)
@@ -169,6 +175,7 @@ pub fn appraise(sales: [Sale], house: House, market: Market, policy: Policy) -> 
 
   claim if succeeds and result.estimate is some(found) {
     is_estimate_of(found, result.kept, house, policy)
+      and flags_gross(found, result.kept, house, policy)
   }
 
   _ = market.basis(house.valuation_date, house.condition)
@@ -241,6 +248,7 @@ fn without_outliers(adjusted: [Comparable], edit excluded: List<Exclusion>) -> L
 fn weigh(kept: [Comparable], excluded: [Exclusion], house: House, policy: Policy) -> Estimate {
   proved require kept.size > 0
   claim is_estimate_of(result, kept, house, policy)
+  claim flags_gross(result, kept, house, policy)
 
   ages = kept.map(comparable => age(comparable.sale, house))
   weights = recency.weights(ages, policy.half_weight_age)
@@ -322,12 +330,18 @@ pub proof fn order_is_ignored(
   claim if appraise(sales, house, market, policy) returns a
       and appraise(reordered_sales, house, reordered_market, policy) returns b {
     is_same_answer(a, b)
+      and if a.estimate is some(one) and b.estimate is some(other) {
+        gross.is_same_warning(one.large_gross, other.large_gross)
+      }
   }
 
   if appraise(sales, house, market, policy) returns a
       and appraise(reordered_sales, house, reordered_market, policy) returns b {
     market_order_is_ignored(b, reordered_sales, house, reordered_market, market, policy)
     answers_match(a, sales, b, reordered_sales, house, market, policy)
+    if a.estimate is some(one) and b.estimate is some(other) {
+      gross_flags_match(one, a.kept, market, other, b.kept, reordered_market, house, policy)
+    }
   }
 }
 

@@ -376,3 +376,53 @@ proof fn estimates_match(
     of_b.upper,
   )
 }
+
+proof fn gross_flags_match(
+  a: Estimate,
+  a_kept: [Comparable],
+  a_market: Market,
+  b: Estimate,
+  b_kept: [Comparable],
+  b_market: Market,
+  house: House,
+  policy: Policy,
+) {
+  require a_market == b_market, is_permutation(sales_of(a_kept), sales_of(b_kept))
+  require every each in a_kept { is_usable(each, house, a_market, policy.max_gross) }
+  require every each in b_kept { is_usable(each, house, b_market, policy.max_gross) }
+  require flags_gross(a, a_kept, house, policy), flags_gross(b, b_kept, house, policy)
+  claim gross.is_same_warning(a.large_gross, b.large_gross)
+
+  prove every each in b_kept { is_usable(each, house, a_market, policy.max_gross) } by {
+    adjustment.lookups_match(each.sale, house, a_market, b_market)
+  }
+
+  kept_sales_have_twins(a_kept, b_kept, house, a_market, policy)
+  kept_sales_have_twins(b_kept, a_kept, house, a_market, policy)
+  if policy.max_gross is none {
+    gross.largest_match(a.large_gross, a_kept, b.large_gross, b_kept, house)
+  }
+}
+
+proof fn kept_sales_have_twins(
+  a: [Comparable],
+  b: [Comparable],
+  house: House,
+  market: Market,
+  policy: Policy,
+) {
+  require is_permutation(sales_of(a), sales_of(b))
+  require every each in a { is_usable(each, house, market, policy.max_gross) }
+  require every each in b { is_usable(each, house, market, policy.max_gross) }
+  claim gross.have_twins(a, b, house)
+
+  permutation_has_same_items(sales_of(a), sales_of(b))
+  prove every i in 0..a.size {
+    any other in b { gross.are_twins(a[i], other, house) }
+  } by {
+    if sales_of(b).find_where(sale => identical(sale, sales_of(a)[i])) is some(twin) {
+      adjustment.price_is_unique(a[i].price, b[twin].price, a[i].sale, house, market)
+      prove gross.are_twins(a[i], b[twin], house)
+    }
+  }
+}
