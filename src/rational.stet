@@ -63,3 +63,32 @@ pub proof fn sum_extends(start: Rational, reached: Rational, amounts: [Rational]
   require next.equals(reached.plus(amounts[amounts.size - 1]))
   claim next.equals(start.plus(sum(amounts)))
 }
+
+pub proof fn sum_ignores_order(a: [Rational], b: [Rational]) {
+  require is_permutation(a, b)
+  decreases a.size
+  claim sum(a) == sum(b)
+
+  last = a.size - 1
+  if last >= 0 and b.find_where(number => identical(number, a[last])) is some(twin) {
+    sum_ignores_order(a[..last], b.without(twin))
+    any_can_come_last(b, twin)
+  }
+}
+
+proof fn any_can_come_last(numbers: [Rational], at: Int) {
+  require 0 <= at < numbers.size
+  decreases numbers.size
+  claim sum(numbers) == sum(numbers.without(at)).plus(numbers[at])
+
+  last = numbers.size - 1
+  if at < last {
+    any_can_come_last(numbers[..last], at)
+    prove numbers.without(at)[..last - 1] == numbers[..last].without(at)
+    terms_can_swap(sum(numbers[..last].without(at)), numbers[at], numbers[last])
+  }
+}
+
+proof fn terms_can_swap(start: Rational, a: Rational, b: Rational) {
+  claim start.plus(a).plus(b) == start.plus(b).plus(a)
+}

@@ -1,7 +1,10 @@
 // How weight fades with age: a sale weighs H / (H + age), where H is the age in days at which it
 // counts half. Exponential decay would be irrational, and then a tie couldn't be found exactly.
+part proofs/recency
+
 import big { Nat }
 import ./quartiles { Weight }
+import ./rational { Rational, whole }
 
 // In days. No two dates are further apart than this.
 pub type Age = Int where 0 <= it <= 7_000_000
@@ -36,15 +39,39 @@ pub fn weights(ages: [Age], half_weight_age: HalfWeightAge) -> List<Weight> {
   found
 }
 
+// A sale after the valuation date is excluded, so no claim rests on its weight.
+spec fn weight_at(age: Int, half_weight_age: HalfWeightAge) -> Rational {
+  if age < 0 {
+    whole(0)
+  } else {
+    Rational { top: half_weight_age, bottom: half_weight_age + age }
+  }
+}
+
+pub spec fn weight_of(ages: [Int], half_weight_age: HalfWeightAge) -> Rational {
+  opaque
+  rational.sum(ages.map(age => weight_at(age, half_weight_age)))
+}
+
 // Whether sales of these `ages` together weigh more than sales of the `others`.
 pub fn outweigh(ages: [Age], others: [Age], half_weight_age: HalfWeightAge) -> Bool {
+  claim result == weight_of(ages, half_weight_age).is_above(weight_of(others, half_weight_age))
+
+  proof weight_is_not_negative(others, half_weight_age)
   if ages.is_empty() { return false }  // This saves weighing the others.
 
   scale = common_scale(ages + others, half_weight_age)
+  proof totals_compare_alike(ages, others, half_weight_age, scale.value())
   total(ages, half_weight_age, scale).compare(total(others, half_weight_age, scale)) > 0
 }
 
+spec fn scaled_total(ages: [Int], half_weight_age: HalfWeightAge, scale: Int) -> Int {
+  ages.sum(age => scale / weight_at(age, half_weight_age).bottom)
+}
+
 fn total(ages: [Age], half_weight_age: HalfWeightAge, scale: Nat) -> Nat {
+  claim result.value() == scaled_total(ages, half_weight_age, scale.value())
+
   var sum = Nat.zero()
   for age in ages { sum = sum.add(divide(scale, half_weight_age + age).quotient) }
 
@@ -79,4 +106,15 @@ fn least_common_multiple(a: Nat, b: Divisor) -> Nat {
 
 fn divide(dividend: Nat, divisor: Divisor) -> big.NatDivision {
   dividend.div_rem(Nat.from_u64(u64(divisor))) else panic("a divisor isn't zero")
+}
+
+pub proof fn weight_ignores_order(a: [Int], b: [Int], half_weight_age: HalfWeightAge) {
+  require is_permutation(a, b)
+  claim weight_of(a, half_weight_age) == weight_of(b, half_weight_age)
+
+  permutation_map(a, b, age => weight_at(age, half_weight_age))
+  rational.sum_ignores_order(
+    a.map(age => weight_at(age, half_weight_age)),
+    b.map(age => weight_at(age, half_weight_age)),
+  )
 }

@@ -10,6 +10,7 @@ import ./gross { LargeGross }
 import ./matching { values_match }
 import ./outliers { Fence, is_fence_of, is_outside, is_same_fence }
 import ./quartiles { Point, Quartiles, are_quartiles }
+import ./rational { Rational }
 import ./recency { Age, HalfWeightAge }
 import ./spread
 
@@ -140,6 +141,26 @@ spec fn flags_gross(estimate: Estimate, kept: [Comparable], house: House, policy
   gross.is_largest(estimate.large_gross, kept, house)
 }
 
+spec fn outliers_of(excluded: [Exclusion]) -> [Sale] {
+  excluded.filter(each => each.reason is :outlier(_, _)).map(each => each.sale)
+}
+
+spec fn ages_of(sales: [Sale], house: House) -> [Int] { sales.map(sale => days_old(sale, house)) }
+
+spec fn weight_of(sales: [Sale], house: House, policy: Policy) -> Rational {
+  recency.weight_of(ages_of(sales, house), policy.half_weight_age)
+}
+
+spec fn outliers_outweigh(
+  kept: [Comparable],
+  excluded: [Exclusion],
+  house: House,
+  policy: Policy,
+) -> Bool {
+  opaque
+  weight_of(outliers_of(excluded), house, policy).is_above(weight_of(sales_of(kept), house, policy))
+}
+
 // Fails with an Obstacle if the market has no index level or no factor for the house itself.
 pub fn appraise(sales: [Sale], house: House, market: Market, policy: Policy) -> Appraisal {
   claim succeeds == is_covered(house, market)
@@ -176,6 +197,7 @@ pub fn appraise(sales: [Sale], house: House, market: Market, policy: Policy) -> 
   claim if succeeds and result.estimate is some(found) {
     is_estimate_of(found, result.kept, house, policy)
       and flags_gross(found, result.kept, house, policy)
+      and found.is_outweighed == outliers_outweigh(result.kept, result.excluded, house, policy)
   }
 
   _ = market.basis(house.valuation_date, house.condition)
@@ -249,8 +271,10 @@ fn weigh(kept: [Comparable], excluded: [Exclusion], house: House, policy: Policy
   proved require kept.size > 0
   claim is_estimate_of(result, kept, house, policy)
   claim flags_gross(result, kept, house, policy)
+  claim result.is_outweighed == outliers_outweigh(kept, excluded, house, policy)
 
   ages = kept.map(comparable => age(comparable.sale, house))
+  prove ages == ages_of(sales_of(kept), house)
   weights = recency.weights(ages, policy.half_weight_age)
   points = List.filled_by(kept.size, i => Point { price: kept[i].price, weight: weights[i] })
   Estimate {
@@ -263,8 +287,12 @@ fn weigh(kept: [Comparable], excluded: [Exclusion], house: House, policy: Policy
 }
 
 fn outlier_ages(excluded: [Exclusion], house: House) -> List<Age> {
+  claim result == ages_of(outliers_of(excluded), house)
+
   var ages = List<Age>()
-  for exclusion in excluded {
+  for at, exclusion in excluded {
+    invariant ages == ages_of(outliers_of(excluded[..at]), house)
+
     if exclusion.reason is :outlier(_, _) { ages.push(age(exclusion.sale, house)) }
   }
 
@@ -332,6 +360,7 @@ pub proof fn order_is_ignored(
     is_same_answer(a, b)
       and if a.estimate is some(one) and b.estimate is some(other) {
         gross.is_same_warning(one.large_gross, other.large_gross)
+          and one.is_outweighed == other.is_outweighed
       }
   }
 
@@ -341,6 +370,7 @@ pub proof fn order_is_ignored(
     answers_match(a, sales, b, reordered_sales, house, market, policy)
     if a.estimate is some(one) and b.estimate is some(other) {
       gross_flags_match(one, a.kept, market, other, b.kept, reordered_market, house, policy)
+      outliers_weigh_alike(a, b, house, policy)
     }
   }
 }

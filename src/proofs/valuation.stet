@@ -426,3 +426,27 @@ proof fn kept_sales_have_twins(
     }
   }
 }
+
+proof fn outliers_weigh_alike(a: Appraisal, b: Appraisal, house: House, policy: Policy) {
+  require are_same_comparables(a.kept, b.kept), are_same_exclusions(a.excluded, b.excluded)
+  claim outliers_outweigh(a.kept, a.excluded, house, policy)
+    == outliers_outweigh(b.kept, b.excluded, house, policy)
+
+  matching.filters_match(
+    a.excluded,
+    b.excluded,
+    each => each.sale,
+    each => each.reason is :outlier(_, _),
+    each => each.reason is :outlier(_, _),
+  )
+  sales_weigh_alike(outliers_of(a.excluded), outliers_of(b.excluded), house, policy)
+  sales_weigh_alike(sales_of(a.kept), sales_of(b.kept), house, policy)
+}
+
+proof fn sales_weigh_alike(a: [Sale], b: [Sale], house: House, policy: Policy) {
+  require is_permutation(a, b)
+  claim weight_of(a, house, policy) == weight_of(b, house, policy)
+
+  permutation_map(a, b, sale => days_old(sale, house))
+  recency.weight_ignores_order(ages_of(a, house), ages_of(b, house), policy.half_weight_age)
+}
