@@ -23,12 +23,16 @@ printf 'condition,factor\ngood,1.05\n' > factors.csv
 # The neighbors are 2000 and 2101 times the last index level, which is 219.
 grep -qx 'Median  *449,059.50' out || { head out; exit 1; }
 
+# The first month's sales all have the largest gross. Four share the lowest price, so the id decides.
+gross_warning='Warning: the largest gross adjustment kept is 119.00%, for low10200.'
+[ "$(grep Warning out)" = "$gross_warning" ] || { head out; exit 1; }
+
 "$PROGRAM" --sales sales.csv --index index.csv --factors factors.csv \
   --date 2026-12-31 --condition good --minimum 100000 --round-to 1 > rounded
 
-# That's exactly halfway between two whole numbers. Only lines 5 to 7 may change.
+# That's exactly halfway between two whole numbers. Only lines 6 to 8 may change.
 grep -qx 'Median  *449,060.00  rounded from 449,059.50' rounded || { head rounded; exit 1; }
-[ "$(sed 5,7d rounded | cksum)" = "$(sed 5,7d out | cksum)" ] || { echo 'other lines changed'; exit 1; }
+[ "$(sed 6,8d rounded | cksum)" = "$(sed 6,8d out | cksum)" ] || { echo 'other lines changed'; exit 1; }
 
 # The same sales, each dearer by a concession. An area and an age cancel out in its adjusted price.
 awk -F, 'NR == 1 { print $0 ",paid,area,age"; next }
@@ -42,3 +46,11 @@ printf 'feature,house,rate\narea,1850,85.5\nage,20,-342\n' > features.csv
 
 grep -qx 'Median  *449,059.50' out || { head out; exit 1; }
 [ "$(sed -n '/^Grid/,/^$/p' out | grep -c '%$')" = 100000 ] || { echo 'the grid lacks rows'; exit 1; }
+
+# Ten times the price makes outliers of the last two years' sales, which have about 53% of the weight.
+awk -F, -v OFS=, '$2 ~ /^202[56]/ { $3 *= 10 } { print }' sales.csv > slipped.csv
+
+"$PROGRAM" --sales slipped.csv --index index.csv --factors factors.csv \
+  --date 2026-12-31 --condition good --minimum 80000 > out
+
+grep -q '^Warning: the outliers would have outweighed' out || { head out; exit 1; }
