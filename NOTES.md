@@ -21,7 +21,8 @@ None.
 8. Every sale that isn't excluded for another reason meets the same outlier fence, which is the one
    in README.md and is set from those sales alone. It never removes more than half of them.
 9. My numbers are read exactly, and are rounded only to be printed, to the nearest.
-10. A lone quote typed as a ditto mark never makes a sale vanish, or gives it another sale's figures.
+10. In a file whose only stray quotes are lone ditto marks, they never make a sale vanish, or give it
+    another sale's figures.
 11. The names of the columns that the run doesn't use never change the report.
 12. Each warning appears exactly when there's a value and its rule holds, and changes nothing else.
     - The kept prices are more than a factor of two apart.
@@ -49,7 +50,7 @@ None.
 - Ids, conditions, features and column names are compared without regard to case, surrounding spaces
   or invisible characters, and any run of spaces inside one counts as a single space. Conditions and
   features are printed as they're compared, so "Sehr  GROß" is "sehr gross". Two sales of one house
-  need different ids.
+  need different ids. README.md's "Limits" has the exception for Turkish letters.
 - Name order is by the Unicode code points of the names as they're printed, so "bath 10" comes before
   "bath 2", and "zone" before "étage".
 - Blank rows are skipped, wherever they are and however many cells they have. A blank cell in a

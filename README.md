@@ -169,7 +169,8 @@ begins, after any spaces, with a comma or a line break. That goes for every colu
 files, headers included. A blank cell with a line break is refused only if the row's cells that
 begin with a comma hold enough commas for a whole row, which is how ditto marks at the end of one
 line and the start of the next can hide a sale. Other stray quotes that pair up are read as CSV reads
-them, so `"big` in one row and `6 ft"` in the next make one cell of all that's between them.
+them, so `"big` in one row and `6 ft"` in the next make one cell of all that's between them (see
+"Limits").
 
 ## The method
 
@@ -195,17 +196,36 @@ them, so `"big` in one row and `6 ft"` in the next make one cell of all that's b
 5. **Find the quartiles.** From the lowest price up, each is the price at which accumulated weight
    reaches a quarter, a half or three quarters of the total. If the weight lands exactly there, it's
    the midpoint of that price and the next.
-6. **Warn of a wide range.** If half of the prices are mistyped, no outlier test can tell which half.
-   So when there's a value, and the highest adjusted price kept is more than twice the lowest, this
-   line comes directly under "Sales kept". The value and the exit code stay the same. Exactly twice
-   gives no warning, and a smaller slip goes unflagged.
+6. **Warn of a shaky value.** Warnings appear only when there's a value, and change nothing else. They
+   come directly under "Sales kept", one to a line, in this order:
 
        Warning: the highest adjusted price kept is more than twice the lowest.
+       Warning: the largest gross adjustment kept is 37.44%, for C.
+       Warning: the outliers would have outweighed the sales that were kept.
+
+   - **A wide range.** If half of the prices are mistyped, no outlier test can tell which half. Exactly
+     twice gives no warning.
+   - **A large gross** may come from a 0 for an unknown area, or a slip in the index. You're warned if
+     you haven't given `--max-gross`, and a kept sale's exact gross adjustment is over 25%, whether or
+     not the grid is shown. Exactly 25% gives no warning. It names the sale with the largest exact
+     gross, and of equals, the first in the Kept table.
+   - **Heavy outliers.** Step 2 ignores age, so old sales can outvote recent ones. You're warned if the
+     outliers, weighed as in step 4, together weigh more than the kept sales. Exactly equal weight
+     gives no warning, and sales that step 1 excluded play no part.
 
 All of this is done in exact fractions. Numbers are rounded only to be printed, with a half going up,
 so a running share that's shown as 50.00% may be just off the boundary, and a gross that's shown as
 25.00% may be over a limit of 25. An amount or a net is rounded by its size and then gets its sign,
 unless it has rounded to zero.
+
+## Limits
+
+- Stray quotes that pair up, such as `" plus pool` above `"`, or `"""` in two rows, can still lose a
+  sale. Check that the total on the "Sales kept" line is the number of sales that you supplied.
+- When most prices are mistyped, the right ones may be removed as outliers.
+- An unquoted `6,000` is two cells, and is read as 6 if the row still fits the header.
+- Case is ignored by Unicode's standard rule, which doesn't pair Turkish ı with I, or İ with i.
+- A wrong figure that leaves the gross at 25% or less can go unflagged.
 
 ## What's proved and what's tested
 
@@ -232,14 +252,15 @@ Proved, whenever the calculation finishes:
   more than an older one, and two of one day weigh the same.
 - **Quartiles.** They're exactly those of step 5, midpoints included. They're in order, and within the
   kept sales' adjusted prices.
-- **`--round-to`.** An exact quartile goes to its nearest multiple, with halfway going up. If that
-  multiple is outside the kept sales' adjusted prices, the quartile isn't rounded. A figure gets a note
-  of its quartile exactly when it was changed. The three figures stay in order, and within those
-  prices.
-- **The warning.** The report is told to warn exactly when there's a value, and one kept sale's
-  adjusted price is more than twice another's.
+- **`--round-to`.** If any multiple of your step is within the kept sales' adjusted prices, all three
+  figures are multiples. Each is the nearest such multiple to its exact quartile, and of two that are
+  as near, the higher. If there's none, all three stay as they were. Either way they're in order, and
+  within those prices. Which note a figure gets, if any, is as "Rounding the value" says.
+- **The warnings.** The report is told to give each of the three exactly when there's a value, and its
+  rule in step 6 holds. For a large gross, it's given the sale that the rule names, with that sale's
+  exact gross.
 - **The order of rows.** Reordering the sales, the index or the factors can't change which sales are
-  kept, their adjusted prices, why the others are excluded, the value or the warning.
+  kept, their adjusted prices, why the others are excluded, the value or the warnings.
 
 Proved of a single number:
 - A number in a file, or for `--max-gross`, is read only if it's a plain decimal, and then with its
@@ -262,12 +283,12 @@ Only tested:
 - **The report and the exit codes.** That covers putting each number in its place, working out the
   weights' percentages, printing amounts with a sign, the wording and the order of the lines. So it's
   only tested that:
-  - the warning is printed when it should be, and changes no other line
+  - each warning is printed when it should be, in its place, and changes no other line
   - each line of the value range shows its own quartile, with the rounding and the note described above
   - `--round-to` changes no other line
   - the whole text is the same for any order of rows.
 
-The tests compare the value range, the warning and every cell of the report's tables with a separate
+The tests compare the value range, the warnings and every cell of the report's tables with a separate
 model, on shuffled rows, with and without the grid's options and a step. They try every placing of
 ditto marks in two neighboring sales of seven columns. They also run the examples above, and 100,000
-sales, which take about a second, or two with the grid.
+sales, which take one or two seconds, and a little more with the grid.
