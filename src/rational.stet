@@ -84,7 +84,6 @@ proof fn any_can_come_last(numbers: [Rational], at: Int) {
   last = numbers.size - 1
   if at < last {
     any_can_come_last(numbers[..last], at)
-    prove numbers.without(at)[..last - 1] == numbers[..last].without(at)
     terms_can_swap(sum(numbers[..last].without(at)), numbers[at], numbers[last])
   }
 }

@@ -84,11 +84,7 @@ fn common_scale(ages: [Age], half_weight_age: HalfWeightAge) -> Nat {
   claim every age in ages { result.value() % (half_weight_age + age) == 0 }
 
   var scale = Nat.from_u64(1)
-  for at, age in ages {
-    invariant every done in ages[..at] { scale.value() % (half_weight_age + done) == 0 }
-
-    scale = least_common_multiple(scale, half_weight_age + age)
-  }
+  for age in ages { scale = least_common_multiple(scale, half_weight_age + age) }
 
   scale
 }
@@ -112,7 +108,6 @@ pub proof fn weight_ignores_order(a: [Int], b: [Int], half_weight_age: HalfWeigh
   require is_permutation(a, b)
   claim weight_of(a, half_weight_age) == weight_of(b, half_weight_age)
 
-  permutation_map(a, b, age => weight_at(age, half_weight_age))
   rational.sum_ignores_order(
     a.map(age => weight_at(age, half_weight_age)),
     b.map(age => weight_at(age, half_weight_age)),

@@ -290,9 +290,7 @@ fn outlier_ages(excluded: [Exclusion], house: House) -> List<Age> {
   claim result == ages_of(outliers_of(excluded), house)
 
   var ages = List<Age>()
-  for at, exclusion in excluded {
-    invariant ages == ages_of(outliers_of(excluded[..at]), house)
-
+  for exclusion in excluded {
     if exclusion.reason is :outlier(_, _) { ages.push(age(exclusion.sale, house)) }
   }
 

@@ -7,19 +7,6 @@ proof fn is_above_one(a: Rational, b: Rational, c: Rational) {
 // If `a` ranks above `c`, any third rank is below the one or above the other.
 proof fn ranks_are_ordered(a: Rank, b: Rank, c: Rank) {
   claim if a.is_above(c) { not c.is_above(a) and (a.is_above(b) or b.is_above(c)) }
-
-  values_are_ordered(a.gross, b.gross, c.gross)
-  values_are_ordered(c.price, b.price, a.price)
-}
-
-proof fn values_are_ordered(a: Rational, b: Rational, c: Rational) {
-  claim if not a.is_above(b) and not b.is_above(c) {
-    not a.is_above(c) and a.equals(c) == (a.equals(b) and b.equals(c))
-  }
-
-  is_above_one(a, b, c)
-  is_above_one(b, c, a)
-  is_above_one(c, a, b)
 }
 
 proof fn largest_extends(
@@ -52,10 +39,6 @@ proof fn largest_extends(
     } else {
       is_above_one(gross_of(each, house), whole(25), found.percent.value())
     }
-  }
-
-  if largest is some(leader) {
-    is_above_one(leader.percent.value(), found.percent.value(), whole(25))
   }
 }
 

@@ -6,7 +6,6 @@ proof fn weight_is_not_negative(ages: [Int], half_weight_age: HalfWeightAge) {
 
   if ages.size > 0 {
     weight_is_not_negative(ages[..ages.size - 1], half_weight_age)
-    weight_extends(ages, half_weight_age)
   }
 }
 
@@ -53,8 +52,6 @@ proof fn tops_compare_alike(a: Rational, a_top: Int, b: Rational, b_top: Int, bo
   require bottom > 0
   require a.equals(Rational { top: a_top, bottom }), b.equals(Rational { top: b_top, bottom })
   claim a.is_above(b) == (a_top > b_top)
-
-  prove (a.top * b.bottom - b.top * a.bottom) * bottom == (a_top - b_top) * (a.bottom * b.bottom)
 }
 
 proof fn totals_compare_alike(a: [Int], b: [Int], half_weight_age: HalfWeightAge, scale: Int) {
@@ -62,6 +59,7 @@ proof fn totals_compare_alike(a: [Int], b: [Int], half_weight_age: HalfWeightAge
   claim weight_of(a, half_weight_age).is_above(weight_of(b, half_weight_age))
     == (scaled_total(a, half_weight_age, scale) > scaled_total(b, half_weight_age, scale))
 
+  // Both totals are the true weights times the same factor.
   total_is_scaled(a, half_weight_age, scale)
   total_is_scaled(b, half_weight_age, scale)
   tops_compare_alike(

@@ -107,11 +107,9 @@ proof fn neighbor_is_on_the_way(other: Int, quartile: Fraction, step: Step, poin
   multiples_are_a_step_apart(plain, other, step)
   if inward < plain {
     range_has_no_gaps(quartile.value(), whole(plain), whole(other), points)
-    prove other <= inward
     range_has_no_gaps(whole(other), whole(inward), quartile.value(), points)
   } else {
     range_has_no_gaps(whole(other), whole(plain), quartile.value(), points)
-    prove inward <= other
     range_has_no_gaps(quartile.value(), whole(inward), whole(other), points)
   }
 }

@@ -416,13 +416,11 @@ proof fn kept_sales_have_twins(
   require every each in b { is_usable(each, house, market, policy.max_gross) }
   claim gross.have_twins(a, b, house)
 
-  permutation_has_same_items(sales_of(a), sales_of(b))
   prove every i in 0..a.size {
     any other in b { gross.are_twins(a[i], other, house) }
   } by {
     if sales_of(b).find_where(sale => identical(sale, sales_of(a)[i])) is some(twin) {
       adjustment.price_is_unique(a[i].price, b[twin].price, a[i].sale, house, market)
-      prove gross.are_twins(a[i], b[twin], house)
     }
   }
 }
@@ -439,6 +437,8 @@ proof fn outliers_weigh_alike(a: Appraisal, b: Appraisal, house: House, policy: 
     each => each.reason is :outlier(_, _),
     each => each.reason is :outlier(_, _),
   )
+
+  // Each side of the comparison has the same sales in both runs.
   sales_weigh_alike(outliers_of(a.excluded), outliers_of(b.excluded), house, policy)
   sales_weigh_alike(sales_of(a.kept), sales_of(b.kept), house, policy)
 }
@@ -447,6 +447,5 @@ proof fn sales_weigh_alike(a: [Sale], b: [Sale], house: House, policy: Policy) {
   require is_permutation(a, b)
   claim weight_of(a, house, policy) == weight_of(b, house, policy)
 
-  permutation_map(a, b, sale => days_old(sale, house))
   recency.weight_ignores_order(ages_of(a, house), ages_of(b, house), policy.half_weight_age)
 }
