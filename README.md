@@ -159,6 +159,9 @@ or commas. A quantity, a rate or a concession may also be zero, and a rate may h
 A concession has to be below its price. A malformed row, even of a sale that would be excluded, or an
 id, month, condition or feature that's listed twice, stops the run with its file and line.
 
+Ids, conditions, features and column names are compared without regard to case, extra spaces or
+invisible characters. Two sales of one house need different ids.
+
 Only the id says whether two rows are one sale, so "1 Elm St" and "1 Elm Street" both count, even
 with the same date and price. A file needs no final line break, so a number that's cut short is read
 as it stands.
