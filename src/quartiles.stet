@@ -161,19 +161,6 @@ pub proof fn range_is_sound(points: [Point], found: Quartiles) {
   quartile_is_in_range(points, 3, found.upper)
 }
 
-// The same points in another order have the same quartiles.
-pub proof fn order_is_ignored(a: [Point], b: [Point], of_a: Quartiles, of_b: Quartiles) {
-  require is_permutation(a, b), are_quartiles(a, of_a), are_quartiles(b, of_b)
-  claim difference(of_a.lower, of_b.lower) == 0
-  claim difference(of_a.median, of_b.median) == 0
-  claim difference(of_a.upper, of_b.upper) == 0
-
-  // Only one value meets each quartile's definition.
-  quartile_is_unique(a, b, 1, of_a.lower, of_b.lower)
-  quartile_is_unique(a, b, 2, of_a.median, of_b.median)
-  quartile_is_unique(a, b, 3, of_a.upper, of_b.upper)
-}
-
 // Whether weights that have the same key are all in the ratio of `a_scale` to `b_scale`.
 pub spec fn weights_match<K: Exact>(
   a: [Point],

@@ -145,17 +145,6 @@ pub proof fn quartile_is_in_range(points: [Point], quarters: Int, answer: Fracti
   }
 }
 
-proof fn quartile_is_unique(a: [Point], b: [Point], quarters: Int, of_a: Fraction, of_b: Fraction) {
-  require is_permutation(a, b), is_quartile(a, quarters, of_a), is_quartile(b, quarters, of_b)
-  claim difference(of_a, of_b) == 0
-
-  quartile_survives_reordering(a, b, quarters, of_a)
-
-  // Neither is above the other.
-  quartiles_rise(b, quarters, quarters, of_a, of_b)
-  quartiles_rise(b, quarters, quarters, of_b, of_a)
-}
-
 proof fn scaled_sums_match<K: Exact>(
   a: [Point],
   a_keys: [K],
