@@ -124,19 +124,19 @@ table File | lines: Str {
   features | "feature,house,rate\nage,1,-1\narea,2,2\nlot,3,3"
 }
 
-type Grid = List<List<Text>>
+type Sheet = List<List<Text>>
 
-fn File.grid(self) -> Grid {
+fn File.sheet(self) -> Sheet {
   @lines.lines().map(line => line.split(',').map(cell => "{cell}"))
 }
 
-fn add_column(edit grid: Grid, at: Int, name: Str) {
-  for number, edit row in grid {
+fn add_column(edit sheet: Sheet, at: Int, name: Str) {
+  for number, edit row in sheet {
     row.insert(at, if number == 0 { name } else { "x" })
   }
 }
 
-fn typed(grid: Grid, ending: Str = "\n") -> Text { grid.map(row => row.join(",")).join(ending) }
+fn typed(sheet: Sheet, ending: Str = "\n") -> Text { sheet.map(row => row.join(",")).join(ending) }
 
 // Returns all that's read from the file, with a line for each row.
 fn File.read(self, text: Str) -> List<Text> {
@@ -150,7 +150,7 @@ fn File.read(self, text: Str) -> List<Text> {
   }
 }
 
-fn expect_no_row_is_harmed(file: File, plain: Grid, marked: Text) {
+fn expect_no_row_is_harmed(file: File, plain: Sheet, marked: Text) {
   intended = file.read(typed(plain))
   expect intended.size == plain.size - 1
   found = file.read(marked) catch _ { return }
@@ -158,7 +158,7 @@ fn expect_no_row_is_harmed(file: File, plain: Grid, marked: Text) {
 }
 
 test "ditto marks never lose or mix up rows, in any file or layout" (file: File, seed: u64) {
-  var rng = random.new(seed), plain = file.grid()
+  var rng = random.new(seed), plain = file.sheet()
   for number in 0..rng.below(5) {
     add_column(edit plain, rng.below(plain[0].size + 1), "n{number}")
   }
@@ -176,7 +176,7 @@ test "ditto marks never lose or mix up rows, in any file or layout" (file: File,
 }
 
 test "no placing of ditto marks in two neighboring sales loses one or mixes them up" {
-  var plain = File.sales.grid()
+  var plain = File.sales.sheet()
   for at in [0, 5, 6] { add_column(edit plain, at, "n{at}") }
 
   width = plain[0].size
@@ -198,7 +198,7 @@ fn is_refused_as_ditto(file: File, text: Str, line: Int) -> Bool {
 test "a cell that begins like a ditto mark is refused in any column, at its row's first line" {
   (file, ending) = (each(File.all), each("\n", "\r\n"))
   cell = each(",\n", ", x\ny", "\nx", " \t,x\n", "\u{a0}\u{200b}\n\nx", "\n,", "\n\"\"", "\rx")
-  var plain = file.grid()
+  var plain = file.sheet()
   add_column(edit plain, 1, "notes")
   plain[1][1] = "\"two{ending}lines\""
   for row, line in [1, 2, 4, 5] {
@@ -213,13 +213,13 @@ test "a cell that begins like a ditto mark is refused in any column, at its row'
 test "other remarks are read, even side by side" {
   remarks = ["New roof.\nPool, too.", "a\n,b", "\"\"", "\"\"\n,", ", as above", ",", "\n", " \n\t"]
   (file, ending) = (each(File.all), each("\n", "\r\n"))
-  var grid = file.grid()
+  var sheet = file.sheet()
   for name in ["one", "other"] {
-    add_column(edit grid, 0, name)
-    grid[2][0] = "\"{remarks[each(0..remarks.size)].replace("\n", ending)}\""
+    add_column(edit sheet, 0, name)
+    sheet[2][0] = "\"{remarks[each(0..remarks.size)].replace("\n", ending)}\""
   }
 
-  expect file.read(typed(grid, ending)) == file.read(file.lines)
+  expect file.read(typed(sheet, ending)) == file.read(file.lines)
 }
 
 test "ditto marks are named as the fault even if they change a row's width" {
@@ -256,18 +256,18 @@ fn first_repeat(columns: [Text]) -> Text? {
 }
 
 test "added columns change nothing, unless one has a used column's name" (file: File, seed: u64) {
-  used = file.grid()[0]
-  var rng = random.new(seed), grid = file.grid(), plain_header = copy used
+  used = file.sheet()[0]
+  var rng = random.new(seed), sheet = file.sheet(), plain_header = copy used
   for _ in 0..rng.below(7) {
-    (name, place) = (column_names[rng.below(column_names.size)], rng.below(grid[0].size + 1))
-    add_column(edit grid, place, "\"{respelled(name, edit rng)}\"")
+    (name, place) = (column_names[rng.below(column_names.size)], rng.below(sheet[0].size + 1))
+    add_column(edit sheet, place, "\"{respelled(name, edit rng)}\"")
     plain_header.insert(place, name)
 
     if first_repeat(plain_header.filter(column => used.has(column))) is some(repeated) {
-      expect mistake_in(() => { _ = file.read(typed(grid)) })
+      expect mistake_in(() => { _ = file.read(typed(sheet)) })
         == "1: two columns have the same name: {repeated}"
     } else {
-      expect file.read(typed(grid)) == file.read(file.lines)
+      expect file.read(typed(sheet)) == file.read(file.lines)
     }
   }
 }

@@ -1,4 +1,4 @@
-fn number(text: Str) -> Fraction { Fraction.parse(text) else panic("it's a number") }
+import ./samples { number }
 
 // Gives three places, so that a test can see a change of less than a cent.
 fn rounded(quartile: Str, step: Step?, prices: [Str] = ["1", "9000000"]) -> Text {

@@ -6,6 +6,8 @@ import ./signed { Signed }
 
 pub fn date(text: Str) -> Date { Date.parse(text) else panic("it's a date") }
 
+pub fn number(text: Str) -> Fraction { Fraction.parse(text) else panic("it's a number") }
+
 pub fn house() -> House {
   House { valuation_date: date("2026-06-15"), condition: Condition("good") }
 }

@@ -1,6 +1,6 @@
-fn are_wide(prices: [Str]) -> Bool {
-  is_wide(prices.map(price => Fraction.parse(price) else panic("it's a number")))
-}
+import ./samples { number }
+
+fn are_wide(prices: [Str]) -> Bool { is_wide(prices.map(price => number(price))) }
 
 test "exactly twice isn't wide, but anything more is" {
   expect not are_wide(["300000"])
