@@ -4,48 +4,9 @@ part proofs/adjustment
 import time { Date, YearMonth }
 import ./fraction { Fraction, Positive, has_same_value }
 import ./grid { Grid }
-import ./names
 import ./rational { Rational, whole }
+import ./records { Condition, Feature, House, Market, Sale, has_figures }
 import ./signed { Signed }
-
-pub data Sale {
-  id: Text,
-  date: Date,
-  price: Positive,
-  condition: Condition,
-  concession: Fraction? = none,          // what the seller gave back
-  figures: Map<Text, Fraction> = Map(),  // its quantity of each feature, unless that was blank
-}
-
-pub spec fn Sale.given_back(self) -> Rational {
-  if @concession is some(concession) { concession.value() } else { whole(0) }
-}
-
-pub fn Sale.net_price(self) -> Signed {
-  claim result.value() == @price.value().minus(@given_back())
-
-  price = Signed(@price)
-  if @concession is some(concession) { price.minus(Signed(concession)) } else { price }
-}
-
-// A condition's name, in a form that ignores case, spacing and invisible characters.
-pub type Condition { pub readonly name: Text }
-
-pub fn Condition.new(name: Str) -> Condition { Condition { name: names.key(name) } }
-
-pub data Market { index: Map<YearMonth, Positive>, factors: Map<Condition, Positive> }
-
-// The house has `quantity` of it, and each unit is worth `rate` today.
-pub data Feature {
-  name: Text,
-  quantity: Fraction,
-  rate: Signed,
-  typed_quantity: Text,
-  typed_rate: Text,
-}
-
-// The features are in name order.
-pub data House { valuation_date: Date, condition: Condition, features: List<Feature> = [] }
 
 // Why a sale can't be adjusted. The house too may have no index or no factor.
 pub type Obstacle =
@@ -66,21 +27,9 @@ pub data Comparable {
   price: Fraction,
 }
 
-pub spec fn has_figures(sale: Sale, features: [Feature]) -> Bool {
-  every feature in features { sale.figures.has(feature.name) }
-}
-
-pub fn Feature.amount_for(self, sale: Sale) -> Signed {
-  proved require sale.figures.has(@name)
-  claim result.value() == grid.feature_amount(self, sale)
-
-  figure = sale.figures.get(@name) else panic("a sale that lacks a figure is excluded first")
-  Signed(@quantity).minus(Signed(figure)).times(@rate)
-}
-
-pub fn Market.basis(self, date: Date, condition: Condition) -> Basis {
-  level = @index.get(date.year_month()) else fail Obstacle.no_index(date.year_month())
-  factor = @factors.get(condition) else fail Obstacle.no_factor(condition)
+pub fn basis_at(market: Market, date: Date, condition: Condition) -> Basis {
+  level = market.index.get(date.year_month()) else fail Obstacle.no_index(date.year_month())
+  factor = market.factors.get(condition) else fail Obstacle.no_factor(condition)
   Basis { level, factor }
 }
 
@@ -205,8 +154,8 @@ pub fn adjust(sale: Sale, house: House, market: Market, max_gross: Positive? = n
   claim if fails Obstacle(obstacle) { is_first_fault(obstacle, sale, house, market, max_gross) }
 
   if sale.date > house.valuation_date { fail Obstacle.after_valuation_date }
-  now = market.basis(house.valuation_date, house.condition)
-  then = market.basis(sale.date, sale.condition)
+  now = basis_at(market, house.valuation_date, house.condition)
+  then = basis_at(market, sale.date, sale.condition)
   if house.features.first_where(feature => not sale.figures.has(feature.name)) is some(lacking) {
     fail Obstacle.no_figure(lacking.name)
   }
@@ -271,7 +220,7 @@ fn adjusted_price(
       features,
       at,
     )
-    price = price.plus(feature.amount_for(sale))
+    price = price.plus(grid.amount_for(feature, sale))
   }
 
   price

@@ -1,7 +1,8 @@
 // The adjustment grid: the amounts that lead from a sale's price to its adjusted price.
-import ./adjustment { Comparable, Feature, House, Market, Sale }
+import ./adjustment { Comparable }
 import ./fraction { Fraction, Positive }
 import ./rational { Rational, whole }
+import ./records { Feature, House, Market, Sale }
 import ./signed { Signed }
 
 // The amounts are for the concession, the market, the condition and each feature, in that order.
@@ -12,6 +13,14 @@ pub data Grid { amounts: List<Signed>, net: Signed, gross: Fraction }
 pub spec fn feature_amount(feature: Feature, sale: Sale) -> Rational {
   figure = sale.figures.get(feature.name) else return whole(0)
   feature.quantity.value().minus(figure.value()).times(feature.rate.value())
+}
+
+pub fn amount_for(feature: Feature, sale: Sale) -> Signed {
+  proved require sale.figures.has(feature.name)
+  claim result.value() == feature_amount(feature, sale)
+
+  figure = sale.figures.get(feature.name) else panic("a sale that lacks a figure is excluded first")
+  Signed(feature.quantity).minus(Signed(figure)).times(feature.rate)
 }
 
 // The amounts as README.md describes them.
@@ -69,7 +78,7 @@ pub fn Grid.of(comparable: Comparable, house: House) -> Grid {
       house.features[..at],
     )
 
-    amounts.push(feature.amount_for(sale))
+    amounts.push(amount_for(feature, sale))
   }
 
   sizes = amounts.map(amount => Signed(amount.size()))

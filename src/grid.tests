@@ -1,4 +1,4 @@
-import ./adjustment { Sale }
+import ./records { Sale }
 import ./samples { house, market, sale }
 
 fn grid_of(sold: Sale) -> Text {

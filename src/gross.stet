@@ -1,10 +1,11 @@
 // Tells when a kept sale was adjusted by so much that one of its figures may be wrong.
 part proofs/gross
 
-import ./adjustment { Comparable, House }
+import ./adjustment { Comparable }
 import ./fraction { Fraction }
 import ./grid { Grid }
 import ./rational { Rational, whole }
+import ./records { House }
 
 const usual_percent = 25
 

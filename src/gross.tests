@@ -1,4 +1,4 @@
-import ./adjustment { Sale }
+import ./records { Sale }
 import ./samples { house, market, sale }
 
 fn largest_of(sales: [Sale]) -> Text? {

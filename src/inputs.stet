@@ -3,10 +3,10 @@
 import csv
 import time { Date, YearMonth }
 import unicode
-import ./adjustment { Condition, Feature, Sale }
 import ./ditto
 import ./fraction { Fraction, Positive }
 import ./names
+import ./records { Condition, Feature, Sale }
 import ./signed { Signed }
 
 pub data Mistake { line: Int, message: Text }

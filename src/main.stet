@@ -3,13 +3,12 @@ import cli
 import io
 import system
 import time { Date }
-import ./adjustment { Condition, Feature, House, Market }
 import ./fraction { Fraction, Positive }
 import ./inputs { Mistake }
-import ./recency
+import ./records { Condition, Feature, House, Market, Policy }
 import ./report
 import ./rounding
-import ./valuation { Policy }
+import ./valuation
 
 // Estimates a house's value range from comparable sales. Exits with 1 if too few sales remain.
 data Options {
@@ -18,8 +17,8 @@ data Options {
   factors: cli.File,  // CSV with the columns condition and factor
   date: Date,  // the valuation date
   condition: Text,  // the house's condition, as the factors name it
-  minimum: valuation.Minimum,  // the fewest sales that a value may rest on
-  half_weight_age: recency.HalfWeightAge = 180,  // the age at which a sale counts half
+  minimum: records.Minimum,  // the fewest sales that a value may rest on
+  half_weight_age: records.HalfWeightAge = 180,  // the age at which a sale counts half
   features: cli.File?,  // CSV with the columns feature, house and rate
   concessions: Text?,  // the sales column that holds what the seller gave back
   max_gross: Text?,  // the largest gross adjustment allowed, as a percentage of the price

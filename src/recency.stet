@@ -5,10 +5,10 @@ part proofs/recency
 import big { Nat }
 import ./quartiles { Weight }
 import ./rational { Rational, whole }
+import ./records { HalfWeightAge }
 
 // In days. No two dates are further apart than this.
 pub type Age = Int where 0 <= it <= 7_000_000
-pub type HalfWeightAge = Int where 1 <= it <= 7_000_000
 
 type Divisor = Int where 1 <= it <= 14_000_000
 

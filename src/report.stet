@@ -2,12 +2,13 @@
 import big { Nat }
 import printf
 import unicode
-import ./adjustment { Comparable, Feature, House, Obstacle }
+import ./adjustment { Comparable, Obstacle }
 import ./fraction { Fraction }
 import ./grid { Grid }
 import ./quartiles { Point }
+import ./records { Feature, House, Policy }
 import ./rounding { Figure, Step }
-import ./valuation { Appraisal, Estimate, Exclusion, Policy, Reason }
+import ./valuation { Appraisal, Estimate, Exclusion, Reason }
 
 pub fn render(
   appraisal: Appraisal,

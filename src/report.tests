@@ -1,7 +1,7 @@
-import ./adjustment { Sale }
+import ./records { Sale }
 import ./samples { house, market, sale }
 
-fn rendered(sales: List<Sale>, minimum: valuation.Minimum) -> Text {
+fn rendered(sales: List<Sale>, minimum: records.Minimum) -> Text {
   policy = Policy { minimum, half_weight_age: 180 }
   render(valuation.appraise(sales, house(), market(), policy), house(), policy)
 }

@@ -1,7 +1,7 @@
 // Inputs that several modules' tests share.
 import time { Date }
-import ./adjustment { Condition, Feature, House, Market, Sale }
 import ./fraction { Fraction }
+import ./records { Condition, Feature, House, Market, Sale }
 import ./signed { Signed }
 
 pub fn date(text: Str) -> Date { Date.parse(text) else panic("it's a date") }

@@ -2,20 +2,16 @@
 part proofs/valuation
 
 import time
-import ./adjustment {
-  Comparable, House, Market, Obstacle, Sale, can_adjust, is_adjusted, is_covered, is_usable,
-}
+import ./adjustment { Comparable, Obstacle, can_adjust, is_adjusted, is_covered, is_usable }
 import ./fraction { Fraction, Positive, has_same_value }
 import ./gross { LargeGross }
 import ./matching { values_match }
 import ./outliers { Fence, is_fence_of, is_outside, is_same_fence }
 import ./quartiles { Point, Quartiles, are_quartiles }
 import ./rational { Rational }
-import ./recency { Age, HalfWeightAge }
+import ./recency { Age }
+import ./records { House, Market, Policy, Sale }
 import ./spread
-
-pub type Minimum = Int where it >= 1
-pub data Policy { minimum: Minimum, half_weight_age: HalfWeightAge, max_gross: Positive? = none }
 
 pub type Reason = cannot_adjust(Obstacle) | outlier(price: Fraction, fence: Fence)
 pub data Exclusion { sale: Sale, reason: Reason }
@@ -200,7 +196,7 @@ pub fn appraise(sales: [Sale], house: House, market: Market, policy: Policy) -> 
       and found.is_outweighed == outliers_outweigh(result.kept, result.excluded, house, policy)
   }
 
-  _ = market.basis(house.valuation_date, house.condition)
+  _ = adjustment.basis_at(market, house.valuation_date, house.condition)
 
   var adjusted = List<Comparable>(), excluded = List<Exclusion>()
   for at, sale in sales {

@@ -1,4 +1,4 @@
-import ./adjustment { Condition }
+import ./records { Condition, HalfWeightAge, Minimum }
 import ./samples { date, house, market, sale }
 
 fn appraised(
