@@ -3,10 +3,10 @@ part proofs/adjustment
 
 import time { Date, YearMonth }
 import ./fraction { Fraction, Positive, has_same_value }
-import ./grid { Grid }
+import ./grid { Grid, matches, scaled_price }
 import ./rational { Rational, whole }
-import ./records { Condition, Feature, House, Market, Sale, has_figures }
-import ./signed { Signed }
+import ./records { Condition, House, Market, Sale, has_figures }
+import ./signed
 
 // Why a sale can't be adjusted. The house too may have no index or no factor.
 pub type Obstacle =
@@ -20,11 +20,25 @@ pub type Obstacle =
 // The index level and the condition factor that a price stands at.
 pub data Basis { level: Positive, factor: Positive }
 
+// A sale that has been adjusted to `price`.
 pub data Comparable {
   sale: Sale,
   index_ratio: Fraction,
   condition_ratio: Fraction,
   price: Fraction,
+}
+
+pub spec fn Comparable.gross(self, house: House) -> Rational {
+  opaque
+  amounts = grid.amounts_for(@sale, @index_ratio.value(), @condition_ratio.value(), house.features)
+  grid.gross_of(amounts, @sale.price)
+}
+
+pub fn Comparable.grid(self, house: House) -> Grid {
+  require every feature in house.features { @sale.figures.has(feature.name) }
+  claim result.gross.value() == @gross(house)
+
+  Grid.of(@sale, @index_ratio, @condition_ratio, house.features)
 }
 
 pub fn basis_at(market: Market, date: Date, condition: Condition) -> Basis {
@@ -81,7 +95,7 @@ pub spec fn true_price(sale: Sale, house: House, market: Market) -> Rational {
 
 pub spec fn true_gross(sale: Sale, house: House, market: Market) -> Rational {
   opaque
-  grid.percent_of(grid.sum_of_sizes(true_amounts(sale, house, market)), sale.price)
+  grid.gross_of(true_amounts(sale, house, market), sale.price)
 }
 
 // Whether `price` is the sale's, plus all of its amounts.
@@ -166,14 +180,14 @@ pub fn adjust(sale: Sale, house: House, market: Market, max_gross: Positive? = n
   condition_ratio = now.factor.over(then.factor)
   prove index_ratio.value() == index_change(sale, house, market)
   prove condition_ratio.value() == condition_change(sale, house, market)
-  price = adjusted_price(sale, index_ratio, condition_ratio, house.features)
+  price = grid.adjusted_price(sale, index_ratio, condition_ratio, house.features)
   prove price.value().equals(true_price(sale, house, market))
   proof rational.equals_share_a_sign(price.value(), true_price(sale, house, market))
   if not price.is_above_zero() { fail Obstacle.zero_or_less }
 
   comparable = Comparable { sale, index_ratio, condition_ratio, price: price.size() }
   if max_gross is some(limit) {
-    gross = Grid.of(comparable, house).gross
+    gross = comparable.grid(house).gross
     prove gross.value() == true_gross(sale, house, market)
 
     // The code's test of the limit is the claim's.
@@ -185,51 +199,22 @@ pub fn adjust(sale: Sale, house: House, market: Market, max_gross: Positive? = n
   comparable
 }
 
-spec fn grid_total(
-  sale: Sale,
-  index_ratio: Rational,
-  condition_ratio: Rational,
-  features: [Feature],
-) -> Rational {
-  sale.price.value()
-    .plus(rational.sum(grid.amounts_for(sale, index_ratio, condition_ratio, features)))
-}
+// What an appraiser can count on in the grid of any sale that's kept.
+pub proof fn kept_sale_is_sound(
+  kept: Comparable,
+  house: House,
+  market: Market,
+  max_gross: Positive?,
+) {
+  require is_usable(kept, house, market, max_gross)
+  claim every feature in house.features { kept.sale.figures.has(feature.name) }
+  claim not kept.price.is_zero()
 
-// This scales the price directly, which is quicker than adding up the grid, and comes to the same.
-fn adjusted_price(
-  sale: Sale,
-  index_ratio: Fraction,
-  condition_ratio: Fraction,
-  features: [Feature],
-) -> Signed {
-  proved require has_figures(sale, features)
-  claim result.value()
-    .equals(grid_total(sale, index_ratio.value(), condition_ratio.value(), features))
-
-  var price = sale.net_price().times(Signed(index_ratio)).times(Signed(condition_ratio))
-  proof scaling_adds_up(sale, index_ratio.value(), condition_ratio.value(), features[..0])
-  for at, feature in features {
-    invariant price.value()
-      .equals(grid_total(sale, index_ratio.value(), condition_ratio.value(), features[..at]))
-
-    proof feature_adds_up(
-      price.value(),
-      sale,
-      index_ratio.value(),
-      condition_ratio.value(),
-      features,
-      at,
-    )
-    price = price.plus(grid.amount_for(feature, sale))
-  }
-
-  price
-}
-
-pub spec fn matches(sale: Sale, features: [Feature]) -> Bool {
-  every feature in features {
-    sale.figures.get(feature.name) is some(figure) and has_same_value(figure, feature.quantity)
-  }
+  spec shown = kept.grid(house)
+  claim signed.values(shown.amounts) == true_amounts(kept.sale, house, market)
+  claim kept.price.value()
+    .equals(kept.sale.price.value().plus(rational.sum(signed.values(shown.amounts))))
+  claim if max_gross is some(limit) { not limit.is_below(shown.gross) }
 }
 
 // Whether `price` is the sale's, times the house's index level over the sale's, times the house's

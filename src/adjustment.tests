@@ -1,3 +1,4 @@
+import ./records { Feature }
 import ./samples { feature, house, market, sale }
 
 fn adjusted(sold: Str, condition: Str) -> Text {

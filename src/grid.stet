@@ -1,8 +1,9 @@
 // The adjustment grid: the amounts that lead from a sale's price to its adjusted price.
-import ./adjustment { Comparable }
-import ./fraction { Fraction, Positive }
+part proofs/grid
+
+import ./fraction { Fraction, Positive, has_same_value }
 import ./rational { Rational, whole }
-import ./records { Feature, House, Market, Sale }
+import ./records { Feature, Sale, has_figures }
 import ./signed { Signed }
 
 // The amounts are for the concession, the market, the condition and each feature, in that order.
@@ -10,12 +11,12 @@ import ./signed { Signed }
 pub data Grid { amounts: List<Signed>, net: Signed, gross: Fraction }
 
 // A sale that lacks the figure is excluded, so no claim rests on its amount.
-pub spec fn feature_amount(feature: Feature, sale: Sale) -> Rational {
+spec fn feature_amount(feature: Feature, sale: Sale) -> Rational {
   figure = sale.figures.get(feature.name) else return whole(0)
   feature.quantity.value().minus(figure.value()).times(feature.rate.value())
 }
 
-pub fn amount_for(feature: Feature, sale: Sale) -> Signed {
+fn amount_for(feature: Feature, sale: Sale) -> Signed {
   proved require sale.figures.has(feature.name)
   claim result.value() == feature_amount(feature, sale)
 
@@ -36,47 +37,55 @@ pub spec fn amounts_for(
     + features.map(feature => feature_amount(feature, sale))
 }
 
-pub spec fn sum_of_sizes(amounts: [Rational]) -> Rational {
+// The adjusted price is the sale's, plus all of its amounts.
+pub spec fn total_for(
+  sale: Sale,
+  index_ratio: Rational,
+  condition_ratio: Rational,
+  features: [Feature],
+) -> Rational {
+  sale.price.value().plus(rational.sum(amounts_for(sale, index_ratio, condition_ratio, features)))
+}
+
+spec fn sum_of_sizes(amounts: [Rational]) -> Rational {
   claim result.top >= 0
 
   rational.sum(amounts.map(amount => amount.size()))
 }
 
-pub spec fn percent_of(part: Rational, price: Positive) -> Rational {
+spec fn percent_of(part: Rational, price: Positive) -> Rational {
   part.times(whole(100).over(price.value()))
 }
 
-pub fn Grid.of(comparable: Comparable, house: House) -> Grid {
-  require every feature in house.features { comparable.sale.figures.has(feature.name) }
-  claim signed.values(result.amounts) == amounts_for(
-    comparable.sale,
-    comparable.index_ratio.value(),
-    comparable.condition_ratio.value(),
-    house.features,
-  )
-  claim result.net.value()
-    == percent_of(rational.sum(signed.values(result.amounts)), comparable.sale.price)
-  claim result.gross.value()
-    == percent_of(sum_of_sizes(signed.values(result.amounts)), comparable.sale.price)
+pub spec fn gross_of(amounts: [Rational], price: Positive) -> Rational {
+  percent_of(sum_of_sizes(amounts), price)
+}
 
-  sale = comparable.sale
+pub fn Grid.of(
+  sale: Sale,
+  index_ratio: Fraction,
+  condition_ratio: Fraction,
+  features: [Feature],
+) -> Grid {
+  require every feature in features { sale.figures.has(feature.name) }
+  claim signed.values(result.amounts)
+    == amounts_for(sale, index_ratio.value(), condition_ratio.value(), features)
+  claim result.net.value() == percent_of(rational.sum(signed.values(result.amounts)), sale.price)
+  claim result.gross.value() == gross_of(signed.values(result.amounts), sale.price)
+
   net_price = sale.net_price()
-  at_market = net_price.times(Signed(comparable.index_ratio))
-  at_condition = at_market.times(Signed(comparable.condition_ratio))
+  at_market = net_price.times(Signed(index_ratio))
+  at_condition = at_market.times(Signed(condition_ratio))
   var amounts: List<Signed> = [
     Signed(sale.concession else Fraction(0)).negated(),
     at_market.minus(net_price),
     at_condition.minus(at_market),
   ]
 
-  for at, feature in house.features {
+  for at, feature in features {
     // The prover can do without this, but takes far longer.
-    invariant signed.values(amounts) == amounts_for(
-      sale,
-      comparable.index_ratio.value(),
-      comparable.condition_ratio.value(),
-      house.features[..at],
-    )
+    invariant signed.values(amounts)
+      == amounts_for(sale, index_ratio.value(), condition_ratio.value(), features[..at])
 
     amounts.push(amount_for(feature, sale))
   }
@@ -91,20 +100,71 @@ pub fn Grid.of(comparable: Comparable, house: House) -> Grid {
   }
 }
 
-// What an appraiser can count on in the grid of any sale that's kept.
-pub proof fn kept_sale_is_sound(
-  kept: Comparable,
-  house: House,
-  market: Market,
-  max_gross: Positive?,
-) {
-  require adjustment.is_usable(kept, house, market, max_gross)
-  claim every feature in house.features { kept.sale.figures.has(feature.name) }
-  claim not kept.price.is_zero()
+// This scales the price directly, which is quicker than adding up the grid, and comes to the same.
+pub fn adjusted_price(
+  sale: Sale,
+  index_ratio: Fraction,
+  condition_ratio: Fraction,
+  features: [Feature],
+) -> Signed {
+  proved require has_figures(sale, features)
+  claim result.value()
+    .equals(total_for(sale, index_ratio.value(), condition_ratio.value(), features))
 
-  spec shown = Grid.of(kept, house)
-  claim signed.values(shown.amounts) == adjustment.true_amounts(kept.sale, house, market)
-  claim kept.price.value()
-    .equals(kept.sale.price.value().plus(rational.sum(signed.values(shown.amounts))))
-  claim if max_gross is some(limit) { not limit.is_below(shown.gross) }
+  var price = sale.net_price().times(Signed(index_ratio)).times(Signed(condition_ratio))
+  proof scaling_adds_up(sale, index_ratio.value(), condition_ratio.value(), features[..0])
+  for at, feature in features {
+    invariant price.value()
+      .equals(total_for(sale, index_ratio.value(), condition_ratio.value(), features[..at]))
+
+    proof feature_adds_up(
+      price.value(),
+      sale,
+      index_ratio.value(),
+      condition_ratio.value(),
+      features,
+      at,
+    )
+    price = price.plus(amount_for(feature, sale))
+  }
+
+  price
+}
+
+pub spec fn matches(sale: Sale, features: [Feature]) -> Bool {
+  every feature in features {
+    sale.figures.get(feature.name) is some(figure) and has_same_value(figure, feature.quantity)
+  }
+}
+
+pub spec fn scaled_price(sale: Sale, index_ratio: Rational, condition_ratio: Rational) -> Rational {
+  sale.price.value().minus(sale.given_back()).times(index_ratio).times(condition_ratio)
+}
+
+// The first `count` features add nothing to a sale that matches the house in all of them.
+pub proof fn matches_add_nothing(
+  sale: Sale,
+  index_ratio: Rational,
+  condition_ratio: Rational,
+  features: [Feature],
+  count: Int,
+) {
+  require 0 <= count <= features.size, matches(sale, features)
+  decreases count
+  claim scaled_price(sale, index_ratio, condition_ratio)
+    .equals(total_for(sale, index_ratio, condition_ratio, features[..count]))
+
+  if count == 0 {
+    scaling_adds_up(sale, index_ratio, condition_ratio, features[..0])
+  } else {
+    scaled = scaled_price(sale, index_ratio, condition_ratio)
+    amount = feature_amount(features[count - 1], sale)
+    matches_add_nothing(sale, index_ratio, condition_ratio, features, count - 1)
+    feature_adds_up(scaled, sale, index_ratio, condition_ratio, features, count - 1)
+    rational.equals_is_transitive(
+      scaled,
+      scaled.plus(amount),
+      total_for(sale, index_ratio, condition_ratio, features[..count]),
+    )
+  }
 }

@@ -1,8 +1,8 @@
-import ./records { Sale }
+import ./adjustment
 import ./samples { house, market, sale }
 
 fn grid_of(sold: Sale) -> Text {
-  grid = Grid.of(adjustment.adjust(sold, house(), market()), house())
+  grid = adjustment.adjust(sold, house(), market()).grid(house())
   amounts = grid.amounts.map(amount => amount.to_fixed(2)).join(" ")
   "{amounts}, net {grid.net.to_fixed(2)}, gross {grid.gross.to_fixed(2)}"
 }

@@ -3,7 +3,6 @@ part proofs/gross
 
 import ./adjustment { Comparable }
 import ./fraction { Fraction }
-import ./grid { Grid }
 import ./rational { Rational, whole }
 import ./records { House }
 
@@ -11,22 +10,11 @@ const usual_percent = 25
 
 pub data LargeGross { comparable: Comparable, percent: Fraction }
 
-pub spec fn gross_of(comparable: Comparable, house: House) -> Rational {
-  opaque
-  Comparable { sale, index_ratio, condition_ratio, .. } = comparable
-  amounts = grid.amounts_for(sale, index_ratio.value(), condition_ratio.value(), house.features)
-  grid.percent_of(grid.sum_of_sizes(amounts), sale.price)
-}
-
 // All that decides which sale is named.
 spec data Rank { gross: Rational, price: Rational, id: Text }
 
 spec fn rank(comparable: Comparable, house: House) -> Rank {
-  Rank {
-    gross: gross_of(comparable, house),
-    price: comparable.price.value(),
-    id: comparable.sale.id,
-  }
+  Rank { gross: comparable.gross(house), price: comparable.price.value(), id: comparable.sale.id }
 }
 
 spec fn Rank.is_above(self, other: Rank) -> Bool {
@@ -39,9 +27,9 @@ spec fn is_large(gross: Rational) -> Bool { gross.is_above(whole(25)) }
 
 // Whether `found` is the kept sale that ranks highest, or is none if no gross is over 25%.
 pub spec fn is_largest(found: LargeGross?, kept: [Comparable], house: House) -> Bool {
-  large = found else return every each in kept { not is_large(gross_of(each, house)) }
+  large = found else return every each in kept { not is_large(each.gross(house)) }
   (any each in kept { identical(each, large.comparable) })
-    and large.percent.value() == gross_of(large.comparable, house)
+    and large.percent.value() == large.comparable.gross(house)
     and is_large(large.percent.value())
     and every each in kept {
       not rank(each, house).is_above(rank(large.comparable, house))
@@ -57,7 +45,7 @@ pub fn LargeGross.among(kept: [Comparable], house: House) -> LargeGross? {
   for at, comparable in kept {
     invariant is_largest(largest, kept[..at], house)
 
-    found = LargeGross { comparable, percent: Grid.of(comparable, house).gross }
+    found = LargeGross { comparable, percent: comparable.grid(house).gross }
     leads = if largest is some(leader) {
       found.outranks(leader)
     } else {
@@ -95,7 +83,7 @@ pub spec fn have_twins(a: [Comparable], b: [Comparable], house: House) -> Bool {
 
 pub spec fn are_twins(a: Comparable, b: Comparable, house: House) -> Bool {
   a.sale.id == b.sale.id
-    and gross_of(a, house) == gross_of(b, house)
+    and a.gross(house) == b.gross(house)
     and fraction.has_same_value(a.price, b.price)
 }
 

@@ -4,7 +4,6 @@ import printf
 import unicode
 import ./adjustment { Comparable, Obstacle }
 import ./fraction { Fraction }
-import ./grid { Grid }
 import ./quartiles { Point }
 import ./records { Feature, House, Policy }
 import ./rounding { Figure, Step }
@@ -136,7 +135,7 @@ fn grid_table(kept: [Comparable], order: [Int], house: House) -> Text {
   for feature in house.features { rows[0].push(feature.name) }
   rows[0].append(["Net", "Gross"])
   for at in order {
-    grid = Grid.of(kept[at], house)
+    grid = kept[at].grid(house)
     var cells: List<Text> = [kept[at].sale.id]
     for amount in grid.amounts { cells.push(amount.to_fixed(2)) }
     cells.append(["{grid.net.to_fixed(2)}%", "{grid.gross.to_fixed(2)}%"])

@@ -4,6 +4,7 @@ part proofs/valuation
 import time
 import ./adjustment { Comparable, Obstacle, can_adjust, is_adjusted, is_covered, is_usable }
 import ./fraction { Fraction, Positive, has_same_value }
+import ./grid
 import ./gross { LargeGross }
 import ./matching { values_match }
 import ./outliers { Fence, is_fence_of, is_outside, is_same_fence }
@@ -376,7 +377,7 @@ pub proof fn matching_features_are_ignored(
   market: Market,
   policy: Policy,
 ) {
-  require policy.max_gross is none, every sale in sales { adjustment.matches(sale, house.features) }
+  require policy.max_gross is none, every sale in sales { grid.matches(sale, house.features) }
 
   spec bare = House { ..house, features: [] }
   claim if appraise(sales, house, market, policy) returns a

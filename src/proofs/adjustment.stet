@@ -1,85 +1,5 @@
 part of adjustment
 
-spec fn scaled_price(sale: Sale, index_ratio: Rational, condition_ratio: Rational) -> Rational {
-  sale.price.value().minus(sale.given_back()).times(index_ratio).times(condition_ratio)
-}
-
-// The amounts for the concession, the market and the condition lead to the scaled price.
-proof fn scaling_adds_up(
-  sale: Sale,
-  index_ratio: Rational,
-  condition_ratio: Rational,
-  features: [Feature],
-) {
-  require features.size == 0
-  claim scaled_price(sale, index_ratio, condition_ratio)
-    .equals(grid_total(sale, index_ratio, condition_ratio, features))
-
-  price = sale.price.value()
-  left = price.minus(sale.given_back())
-  at_market = left.times(index_ratio)
-  at_condition = at_market.times(condition_ratio)
-  amounts = grid.amounts_for(sale, index_ratio, condition_ratio, features)
-
-  // Each amount leads from one of those prices to the next.
-  rational.sum_extends(price, price, amounts[..1], left)
-  rational.change_leads_there(left, at_market)
-  rational.sum_extends(price, left, amounts[..2], at_market)
-  rational.change_leads_there(at_market, at_condition)
-  rational.sum_extends(price, at_market, amounts, at_condition)
-}
-
-proof fn feature_adds_up(
-  reached: Rational,
-  sale: Sale,
-  index_ratio: Rational,
-  condition_ratio: Rational,
-  features: [Feature],
-  at: Int,
-) {
-  require 0 <= at < features.size
-  require reached.equals(grid_total(sale, index_ratio, condition_ratio, features[..at]))
-  claim reached.plus(grid.feature_amount(features[at], sale))
-    .equals(grid_total(sale, index_ratio, condition_ratio, features[..at + 1]))
-
-  amounts = grid.amounts_for(sale, index_ratio, condition_ratio, features[..at + 1])
-  prove amounts[..amounts.size - 1]
-    == grid.amounts_for(sale, index_ratio, condition_ratio, features[..at])
-  rational.sum_extends(
-    sale.price.value(),
-    reached,
-    amounts,
-    reached.plus(grid.feature_amount(features[at], sale)),
-  )
-}
-
-proof fn matches_add_nothing(
-  sale: Sale,
-  index_ratio: Rational,
-  condition_ratio: Rational,
-  features: [Feature],
-  count: Int,
-) {
-  require 0 <= count <= features.size, matches(sale, features)
-  decreases count
-  claim scaled_price(sale, index_ratio, condition_ratio)
-    .equals(grid_total(sale, index_ratio, condition_ratio, features[..count]))
-
-  if count == 0 {
-    scaling_adds_up(sale, index_ratio, condition_ratio, features[..0])
-  } else {
-    scaled = scaled_price(sale, index_ratio, condition_ratio)
-    amount = grid.feature_amount(features[count - 1], sale)
-    matches_add_nothing(sale, index_ratio, condition_ratio, features, count - 1)
-    feature_adds_up(scaled, sale, index_ratio, condition_ratio, features, count - 1)
-    rational.equals_is_transitive(
-      scaled,
-      scaled.plus(amount),
-      grid_total(sale, index_ratio, condition_ratio, features[..count]),
-    )
-  }
-}
-
 proof fn matching_sale_is_scaled(sale: Sale, house: House, market: Market) {
   require matches(sale, house.features)
 
@@ -87,7 +7,7 @@ proof fn matching_sale_is_scaled(sale: Sale, house: House, market: Market) {
   spec condition_ratio = condition_change(sale, house, market)
   claim scaled_price(sale, index_ratio, condition_ratio).equals(true_price(sale, house, market))
 
-  matches_add_nothing(sale, index_ratio, condition_ratio, house.features, house.features.size)
+  grid.matches_add_nothing(sale, index_ratio, condition_ratio, house.features, house.features.size)
 }
 
 proof fn zero_takes_nothing(

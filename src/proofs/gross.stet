@@ -17,7 +17,7 @@ proof fn largest_extends(
   house: House,
 ) {
   require 0 <= at < kept.size, is_largest(largest, kept[..at], house)
-  require identical(found.comparable, kept[at]), found.percent.value() == gross_of(kept[at], house)
+  require identical(found.comparable, kept[at]), found.percent.value() == kept[at].gross(house)
 
   spec leads = if largest is some(leader) {
     found.rank().is_above(leader.rank())
@@ -37,7 +37,7 @@ proof fn largest_extends(
     if largest is some(leader) {
       ranks_are_ordered(rank(each, house), leader.rank(), found.rank())
     } else {
-      is_above_one(gross_of(each, house), whole(25), found.percent.value())
+      is_above_one(each.gross(house), whole(25), found.percent.value())
     }
   }
 }

@@ -68,13 +68,13 @@ proof fn method_holds_without_features(
   policy: Policy,
 ) {
   require adjustment.is_without_features(bare, house), policy.max_gross is none
-  require every sale in sales { adjustment.matches(sale, house.features) }
+  require every sale in sales { grid.matches(sale, house.features) }
   require follows_method(appraisal, sales, house, market, policy)
   claim follows_method(appraisal, sales, bare, market, policy)
 
   prove every each in appraisal.excluded { has_true_reason(each, bare, market, policy) } by {
     prove times_listed(each.sale, appraisal.kept, appraisal.excluded) > 0
-    prove adjustment.matches(each.sale, house.features)
+    prove grid.matches(each.sale, house.features)
     adjustment.matching_sale_fares_alike(each.sale, house, bare, market)
   }
 
@@ -95,9 +95,9 @@ proof fn method_holds_without_features(
       are_adjusted(adjusted, sales, bare, market, policy)
     }
   } by {
-    prove every sale in sales_of(adjusted) { adjustment.matches(sale, house.features) }
+    prove every sale in sales_of(adjusted) { grid.matches(sale, house.features) }
     prove every each in adjusted { is_usable(each, bare, market, policy.max_gross) } by {
-      prove adjustment.matches(each.sale, house.features)
+      prove grid.matches(each.sale, house.features)
       adjustment.matching_sale_fares_alike(each.sale, house, bare, market)
     }
   }
