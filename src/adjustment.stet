@@ -41,6 +41,13 @@ pub fn Comparable.grid(self, house: House) -> Grid {
   Grid.of(@sale, @index_ratio, @condition_ratio, house.features)
 }
 
+// The order of the Kept table: by adjusted price, so that a reader can follow the weight to each
+// quartile, and then by id.
+pub fn Comparable.is_listed_before(self, other: Comparable) -> Bool {
+  order = @price.compare(other.price)
+  if order == 0 { @sale.id < other.sale.id } else { order < 0 }
+}
+
 pub fn basis_at(market: Market, date: Date, condition: Condition) -> Basis {
   level = market.index.get(date.year_month()) else fail Obstacle.no_index(date.year_month())
   factor = market.factors.get(condition) else fail Obstacle.no_factor(condition)

@@ -114,10 +114,20 @@ pub fn Fraction.is_zero(self) -> Bool {
   @numerator.is_zero()
 }
 
+// Returns a number below zero if this is less than `other`, above zero if it's more, or else zero.
+pub fn Fraction.compare(self, other: Fraction) -> Int {
+  claim (result < 0) == (difference(self, other) < 0)
+  claim (result == 0) == has_same_value(self, other)
+
+  // This saves a sort most of its multiplying when many sales are alike.
+  if @denominator == other.denominator { return @numerator.compare(other.numerator) }
+  @numerator.mul(other.denominator).compare(other.numerator.mul(@denominator))
+}
+
 pub fn Fraction.is_below(self, other: Fraction) -> Bool {
   claim result == (difference(self, other) < 0)
 
-  @numerator.mul(other.denominator).compare(other.numerator.mul(@denominator)) < 0
+  @compare(other) < 0
 }
 
 pub fn Fraction.plus(self, other: Fraction) -> Fraction {

@@ -14,6 +14,11 @@ test "only plain decimals are read" {
   expect Fraction.parse(text) is none
 }
 
+test "fractions compare by value, whether or not they share a denominator" {
+  (a, b, c, d) = (each(0..4), each(1..4), each(0..4), each(1..4))
+  expect Fraction(u64(a), u64(b)).compare(Fraction(u64(c), u64(d))).sign() == (a * d - c * b).sign()
+}
+
 test "printing rounds a half up" {
   expect number("0.005").to_fixed(2) == "0.01"
   expect number("0.00499999999999999999999").to_fixed(2) == "0.00"

@@ -63,15 +63,12 @@ spec fn LargeGross.rank(self) -> Rank {
   Rank { gross: @percent.value(), price: @comparable.price.value(), id: @comparable.sale.id }
 }
 
-// Of equals, the first in the Kept table wins. That's in order of adjusted price, and then of id.
+// Of equals, the first in the Kept table wins.
 fn LargeGross.outranks(self, other: LargeGross) -> Bool {
   claim result == @rank().is_above(other.rank())
 
-  if @percent.is_below(other.percent) { return false }
-  if other.percent.is_below(@percent) { return true }
-  if other.comparable.price.is_below(@comparable.price) { return false }
-  if @comparable.price.is_below(other.comparable.price) { return true }
-  @comparable.sale.id < other.comparable.sale.id
+  order = @percent.compare(other.percent)
+  if order == 0 { @comparable.is_listed_before(other.comparable) } else { order > 0 }
 }
 
 // Whether each sale of `a` is also in `b`, with the same gross and adjusted price.

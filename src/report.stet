@@ -86,12 +86,10 @@ fn figure_cells(label: Str, quartile: Fraction, step: Step?, points: [Point]) ->
   [label, money(figure.amount), note]
 }
 
-// The sales are in order of adjusted price, so that a reader can follow the weight to each
-// quartile.
+// Returns positions in `kept`, which are also those of the estimate's points.
 fn kept_order(kept: [Comparable]) -> List<Int> {
   var order = List.filled_by(kept.size, at => at)
-  order.sort_by(at => kept[at].sale.id[..])
-  order.sort_with((a, b) => kept[a].price.is_below(kept[b].price))
+  order.sort_with((a, b) => kept[a].is_listed_before(kept[b]))
   order
 }
 
