@@ -78,11 +78,20 @@ pub fn Fraction.parse(text: Str) -> Fraction? {
   Fraction { numerator, denominator: Nat.from_u64(10).pow(places.size) }
 }
 
+// Exactly halfway goes up.
+pub fn Fraction.nearest_whole(take self) -> Nat {
+  claim result.value() == (old self).value().nearest_whole()
+
+  (top, bottom) = (@numerator.to_integer(), @denominator.to_integer())
+  rounded = top.div_rounded(bottom, :half_up) else panic("a denominator isn't zero")
+  rounded.magnitude
+}
+
 // The whole number that's nearest to `number * scale`. Of two that are as near, it's the higher.
 pub spec fn nearest_units(number: Fraction, scale: Int) -> Int {
   claim -number.bottom() < 2 * (result * number.bottom() - number.top() * scale) <= number.bottom()
 
-  (2 * number.top() * scale + number.bottom()).floor_div(2 * number.bottom())
+  Rational { top: number.top() * scale, bottom: number.bottom() }.nearest_whole()
 }
 
 pub spec fn fixed_text(number: Fraction, places: Int) -> [u8] {
@@ -97,11 +106,9 @@ pub fn Fraction.to_fixed(self, places: Size) -> Text {
   claim result == fixed_text(self, places)
 
   scale = Nat.from_u64(10).pow(places)
-  scaled = @numerator.mul(scale).to_integer()
-  units =
-    scaled.div_rounded(@denominator.to_integer(), :half_up) else panic("a denominator isn't zero")
-  prove units.magnitude.value() == nearest_units(self, scale.value())
-  parts = units.magnitude.div_rem(scale) else panic("a power of ten isn't zero")
+  units = Fraction { numerator: @numerator.mul(scale), denominator: @denominator }.nearest_whole()
+  prove units.value() == nearest_units(self, scale.value())
+  parts = units.div_rem(scale) else panic("a power of ten isn't zero")
   whole = parts.quotient.decimal().with_commas()
   after_point = parts.remainder.decimal().pad_start(places, '0')
   proof digits_are_single_bytes(decimal(parts.remainder.value()))
@@ -167,10 +174,7 @@ pub spec fn is_midpoint(middle: Fraction, a: Fraction, b: Fraction) -> Bool {
 pub fn Fraction.midpoint(self, other: Fraction) -> Fraction {
   claim is_midpoint(result, self, other)
 
-  Fraction {
-    numerator: @numerator.mul(other.denominator).add(other.numerator.mul(@denominator)),
-    denominator: @denominator.mul(other.denominator).mul(Nat.from_u64(2)),
-  }
+  @plus(other).over(Fraction(2))
 }
 
 // Whether `distance` is how far apart `a` and `b` are.

@@ -36,6 +36,9 @@ pub spec fn Rational.over(self, divisor: Rational) -> Rational {
   Rational { top: @top * divisor.bottom, bottom: @bottom * divisor.top }
 }
 
+// Of two whole numbers that are as near, it's the higher.
+pub spec fn Rational.nearest_whole(self) -> Int { (2 * @top + @bottom).floor_div(2 * @bottom) }
+
 pub spec fn sum(numbers: [Rational]) -> Rational {
   last = numbers.last() else return whole(0)
   sum(numbers[..numbers.size - 1]).plus(last)

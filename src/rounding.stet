@@ -25,11 +25,7 @@ spec fn nearest(number: Fraction, step: Step) -> Int {
     < 2 * (result * number.bottom() - number.top())
     <= step * number.bottom()
 
-  step * nearest_steps(number, step)
-}
-
-spec fn nearest_steps(number: Fraction, step: Step) -> Int {
-  (2 * number.top() + step * number.bottom()).floor_div(2 * step * number.bottom())
+  step * number.value().over(whole(step)).nearest_whole()
 }
 
 // The multiple on the other side of `number` from its nearest.
@@ -123,6 +119,9 @@ fn step_toward(multiple: Fraction, number: Fraction, step: Step) -> Fraction {
   claim result.value() == whole(neighbor(number, step))
 
   size = Fraction(u64(step))
+
+  // A Fraction can't be negative, so it has no `minus`. But a multiple that's above `number` is at
+  // least one step, so its distance from the step is what subtracting would leave.
   if number.is_below(multiple) { multiple.distance(size) } else { multiple.plus(size) }
 }
 
@@ -130,17 +129,8 @@ fn nearest_multiple(number: Fraction, step: Step) -> Fraction {
   claim result.value() == whole(nearest(number, step))
 
   size = u64(step)
-  steps = nearest_whole(number.over(Fraction(size)))
+  steps = number.over(Fraction(size)).nearest_whole()
   Fraction.ratio(steps.mul(Nat.from_u64(size)), Nat.from_u64(1))
-}
-
-// Exactly halfway goes up.
-fn nearest_whole(number: Fraction) -> Nat {
-  claim result.value() == fraction.nearest_units(number, 1)
-
-  (top, bottom) = (number.numerator.to_integer(), number.denominator.to_integer())
-  rounded = top.div_rounded(bottom, :half_up) else panic("a denominator isn't zero")
-  rounded.magnitude
 }
 
 fn is_within(amount: Fraction, points: [Point]) -> Bool {
@@ -163,8 +153,7 @@ pub proof fn range_is_sound(points: [Point], exact: Quartiles, step: Step?) {
       and Figure.of(exact.upper, step, points) returns upper {
     difference(lower.amount, median.amount) <= 0
       and difference(median.amount, upper.amount) <= 0
-      and (any point in points { difference(point.price, lower.amount) <= 0 })
-      and any point in points { difference(upper.amount, point.price) <= 0 }
+      and every each in [lower, median, upper] { is_in_range(each.amount.value(), points) }
   }
 
   // If any multiple is within the prices, all three figures are multiples.
@@ -183,7 +172,5 @@ pub proof fn range_is_sound(points: [Point], exact: Quartiles, step: Step?) {
       and Figure.of(exact.upper, step, points) returns upper {
     figures_keep_order(exact.lower, lower.amount, exact.median, median.amount, step, points)
     figures_keep_order(exact.median, median.amount, exact.upper, upper.amount, step, points)
-    figure_stays_in_range(exact.lower, lower.amount, step, points)
-    figure_stays_in_range(exact.upper, upper.amount, step, points)
   }
 }

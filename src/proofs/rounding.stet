@@ -1,16 +1,5 @@
 part of rounding
 
-proof fn figure_stays_in_range(quartile: Fraction, figure: Fraction, step: Step?, points: [Point]) {
-  require is_reported_as(figure, quartile, step, points)
-  claim if any point in points { difference(point.price, quartile) <= 0 } {
-    any point in points { difference(point.price, figure) <= 0 }
-  }
-
-  claim if any point in points { difference(quartile, point.price) <= 0 } {
-    any point in points { difference(figure, point.price) <= 0 }
-  }
-}
-
 proof fn figures_keep_order(
   low: Fraction,
   low_figure: Fraction,
@@ -85,6 +74,11 @@ proof fn neighbor_is_next_best(quartile: Fraction, step: Step, points: [Point]) 
     is_nearest_allowed(whole(neighbor(quartile, step)), quartile, step, points)
   }
 
+  claim if is_in_range(quartile.value(), points) {
+    not whole(nearest(quartile, step)).equals(quartile.value())
+  }
+
+  range_has_no_gaps(quartile.value(), whole(nearest(quartile, step)), quartile.value(), points)
   inward = neighbor(quartile, step)
   prove every other: Rational {
     if is_in_range(quartile.value(), points) and is_allowed(other, step, points) {
