@@ -258,7 +258,8 @@ Proved, whenever the calculation finishes:
 - **`--round-to`.** If any multiple of your step is within the kept sales' adjusted prices, all three
   figures are multiples. Each is the nearest such multiple to its exact quartile, and of two that are
   as near, the higher. If there's none, all three stay as they were. Either way they're in order, and
-  within those prices. Which note a figure gets, if any, is as "Rounding the value" says.
+  within those prices. Which note a figure gets, if any, is as "Rounding the value" says, and a
+  "rounded from" note holds the exact quartile.
 - **The warnings.** The report is told to give each of the three exactly when there's a value, and its
   rule in step 6 holds. For a large gross, it's given the sale that the rule names, with that sale's
   exact gross.

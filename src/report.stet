@@ -4,9 +4,9 @@ import printf
 import unicode
 import ./adjustment { Comparable, Obstacle }
 import ./fraction { Fraction }
-import ./quartiles { Point }
+import ./quartiles
 import ./records { Feature, House, Policy }
-import ./rounding { Figure, Step }
+import ./rounding { Rounded, Step }
 import ./valuation { Appraisal, Estimate, Exclusion, Reason }
 
 pub fn render(
@@ -47,9 +47,9 @@ fn summary(appraisal: Appraisal, house: House, policy: Policy, step: Step?) -> T
     + "Sales kept: {appraisal.kept.size} of {supplied} (minimum {policy.minimum})\n"
   estimate = appraisal.estimate else return "{heading}\nNo value: too few sales remain.\n"
   rows: List<List<Text>> = [
-    figure_cells("Lower quartile", estimate.quartiles.lower, step, estimate.points),
-    figure_cells("Median", estimate.quartiles.median, step, estimate.points),
-    figure_cells("Upper quartile", estimate.quartiles.upper, step, estimate.points),
+    range_cells("Lower quartile", Rounded.of(estimate.quartiles.lower, step, estimate.points)),
+    range_cells("Median", Rounded.of(estimate.quartiles.median, step, estimate.points)),
+    range_cells("Upper quartile", Rounded.of(estimate.quartiles.upper, step, estimate.points)),
   ]
 
   "{heading}{warnings(estimate)}\n{unicode.format_table(rows, [:left, :right])}"
@@ -74,16 +74,15 @@ fn warnings(estimate: Estimate) -> Text {
   unicode.format_table(found.map(warning => ["Warning: {warning}."]), [:left])
 }
 
-fn figure_cells(label: Str, quartile: Fraction, step: Step?, points: [Point]) -> List<Text> {
-  figure = Figure.of(quartile, step, points)
-  note: Text = match figure.rounding {
-    :unchanged => return [label, money(figure.amount)]
-    :nearest => "rounded from {money(quartile)}"
-    :inward => "rounded from {money(quartile)}, staying within the kept prices"
+fn range_cells(label: Str, rounded: Rounded) -> List<Text> {
+  note: Text = match rounded.rounding {
+    :unchanged => return [label, money(rounded.amount)]
+    :nearest(quartile) => "rounded from {money(quartile)}"
+    :inward(quartile) => "rounded from {money(quartile)}, staying within the kept prices"
     :no_multiple => "not rounded: no multiple is within the kept prices"
   }
 
-  [label, money(figure.amount), note]
+  [label, money(rounded.amount), note]
 }
 
 // Returns positions in `kept`, which are also those of the estimate's points.

@@ -8,15 +8,15 @@ import ./rational { Rational, whole }
 
 pub type Step = Int where 1 <= it <= 1_000_000
 
-// How a figure came from its quartile.
+// How an amount came from its quartile. The report's note is made from this alone.
 pub type Rounding =
   | unchanged  // There's no step, or the quartile is a multiple of it.
-  | nearest
-  | inward       // The nearest multiple is outside the prices, so it went the other way.
-  | no_multiple  // No multiple is within the prices, so it stayed as it was.
+  | nearest(quartile: Fraction)
+  | inward(quartile: Fraction)  // The nearest is outside the prices, so it went the other way.
+  | no_multiple                 // No multiple is within the prices, so it stayed as it was.
 
-// One figure of the value range.
-pub data Figure { amount: Fraction, rounding: Rounding }
+// A quartile as the value range shows it.
+pub data Rounded { amount: Fraction, rounding: Rounding }
 
 // The multiple of `step` that's nearest to `number`. Of two that are as near, it's the higher.
 spec fn nearest(number: Fraction, step: Step) -> Int {
@@ -88,30 +88,40 @@ spec fn rounding_of(quartile: Fraction, step: Step?, points: [Point]) -> Roundin
   if not has_multiple(size, points) { return :no_multiple }
   plain = whole(nearest(quartile, size))
   if plain.equals(quartile.value()) { return :unchanged }
-  if is_in_range(plain, points) { :nearest } else { :inward }
+  if is_in_range(plain, points) { :nearest(quartile) } else { :inward(quartile) }
 }
 
 // The value range may never leave the prices that it rests on. So a quartile goes to the nearest
 // multiple that's within those of `points`.
-pub fn Figure.of(quartile: Fraction, step: Step?, points: [Point]) -> Figure {
+pub fn Rounded.of(quartile: Fraction, step: Step?, points: [Point]) -> Rounded {
   // Every true quartile is in range, as `range_is_sound` shows.
   claim if is_in_range(quartile.value(), points) {
     is_reported_as(result.amount, quartile, step, points)
       and result.rounding == rounding_of(quartile, step, points)
   }
 
-  size = step else return Figure { amount: quartile, rounding: :unchanged }
+  // A note says where the amount came from exactly when it was changed, and has the exact quartile.
+  claim (result.rounding is :nearest(_) | :inward(_)) != has_same_value(result.amount, quartile)
+  claim if result.rounding is :nearest(source) | :inward(source) { identical(source, quartile) }
+
+  size = step else return Rounded { amount: quartile, rounding: :unchanged }
   plain = nearest_multiple(quartile, size)
   if is_within(plain, points) {
     proof nearest_is_best(quartile, size, points)
     is_exact = plain.distance(quartile).is_zero()
-    return Figure { amount: plain, rounding: if is_exact { :unchanged } else { :nearest } }
+    return Rounded {
+      amount: plain,
+      rounding: if is_exact { :unchanged } else { :nearest(quartile) },
+    }
   }
 
   inward = step_toward(plain, quartile, size)
   proof neighbor_is_next_best(quartile, size, points)
-  if is_within(inward, points) { return Figure { amount: inward, rounding: :inward } }
-  Figure { amount: quartile, rounding: :no_multiple }
+  if is_within(inward, points) {
+    return Rounded { amount: inward, rounding: :inward(quartile) }
+  }
+
+  Rounded { amount: quartile, rounding: :no_multiple }
 }
 
 fn step_toward(multiple: Fraction, number: Fraction, step: Step) -> Fraction {
@@ -148,29 +158,29 @@ pub proof fn range_is_sound(points: [Point], exact: Quartiles, step: Step?) {
     is_in_range(quartile.value(), points)
   }
 
-  claim if Figure.of(exact.lower, step, points) returns lower
-      and Figure.of(exact.median, step, points) returns median
-      and Figure.of(exact.upper, step, points) returns upper {
+  claim if Rounded.of(exact.lower, step, points) returns lower
+      and Rounded.of(exact.median, step, points) returns median
+      and Rounded.of(exact.upper, step, points) returns upper {
     difference(lower.amount, median.amount) <= 0
       and difference(median.amount, upper.amount) <= 0
       and every each in [lower, median, upper] { is_in_range(each.amount.value(), points) }
   }
 
-  // If any multiple is within the prices, all three figures are multiples.
+  // If any multiple is within the prices, all three amounts are multiples.
   claim every quartile in [exact.lower, exact.median, exact.upper] {
     if step is some(size)
         and has_multiple(size, points)
-        and Figure.of(quartile, step, points) returns figure {
-      is_multiple(figure.amount.value(), size)
+        and Rounded.of(quartile, step, points) returns rounded {
+      is_multiple(rounded.amount.value(), size)
     }
   }
 
   quartiles.range_is_sound(points, exact)
   quartiles_are_in_range(points, exact)
-  if Figure.of(exact.lower, step, points) returns lower
-      and Figure.of(exact.median, step, points) returns median
-      and Figure.of(exact.upper, step, points) returns upper {
-    figures_keep_order(exact.lower, lower.amount, exact.median, median.amount, step, points)
-    figures_keep_order(exact.median, median.amount, exact.upper, upper.amount, step, points)
+  if Rounded.of(exact.lower, step, points) returns lower
+      and Rounded.of(exact.median, step, points) returns median
+      and Rounded.of(exact.upper, step, points) returns upper {
+    amounts_keep_order(exact.lower, lower.amount, exact.median, median.amount, step, points)
+    amounts_keep_order(exact.median, median.amount, exact.upper, upper.amount, step, points)
   }
 }

@@ -1,20 +1,20 @@
 part of rounding
 
-proof fn figures_keep_order(
+proof fn amounts_keep_order(
   low: Fraction,
-  low_figure: Fraction,
+  low_amount: Fraction,
   high: Fraction,
-  high_figure: Fraction,
+  high_amount: Fraction,
   step: Step?,
   points: [Point],
 ) {
   require difference(low, high) <= 0
-  require is_reported_as(low_figure, low, step, points),
-    is_reported_as(high_figure, high, step, points)
-  claim difference(low_figure, high_figure) <= 0
+  require is_reported_as(low_amount, low, step, points),
+    is_reported_as(high_amount, high, step, points)
+  claim difference(low_amount, high_amount) <= 0
 
   if step is some(size) and has_multiple(size, points) {
-    preference_keeps_order(low, low_figure.top(), high, high_figure.top())
+    preference_keeps_order(low, low_amount.top(), high, high_amount.top())
   }
 }
 
