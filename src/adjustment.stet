@@ -2,8 +2,9 @@
 part proofs/adjustment
 
 import time { Date, YearMonth }
+import ./comparables { Comparable }
 import ./fraction { Fraction, Positive, has_same_value }
-import ./grid { Grid, matches, scaled_price }
+import ./grid { matches, scaled_price }
 import ./rational { Rational, whole }
 import ./records { Condition, House, Market, Sale, has_figures }
 import ./signed
@@ -19,34 +20,6 @@ pub type Obstacle =
 
 // The index level and the condition factor that a price stands at.
 pub data Basis { level: Positive, factor: Positive }
-
-// A sale that has been adjusted to `price`.
-pub data Comparable {
-  sale: Sale,
-  index_ratio: Fraction,
-  condition_ratio: Fraction,
-  price: Fraction,
-}
-
-pub spec fn Comparable.gross(self, house: House) -> Rational {
-  opaque
-  amounts = grid.amounts_for(@sale, @index_ratio.value(), @condition_ratio.value(), house.features)
-  grid.gross_of(amounts, @sale.price)
-}
-
-pub fn Comparable.grid(self, house: House) -> Grid {
-  require every feature in house.features { @sale.figures.has(feature.name) }
-  claim result.gross.value() == @gross(house)
-
-  Grid.of(@sale, @index_ratio, @condition_ratio, house.features)
-}
-
-// The order of the Kept table: by adjusted price, so that a reader can follow the weight to each
-// quartile, and then by id.
-pub fn Comparable.is_listed_before(self, other: Comparable) -> Bool {
-  order = @price.compare(other.price)
-  if order == 0 { @sale.id < other.sale.id } else { order < 0 }
-}
 
 pub fn basis_at(market: Market, date: Date, condition: Condition) -> Basis {
   level = market.index.get(date.year_month()) else fail Obstacle.no_index(date.year_month())

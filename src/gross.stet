@@ -1,7 +1,7 @@
 // Tells when a kept sale was adjusted by so much that one of its figures may be wrong.
 part proofs/gross
 
-import ./adjustment { Comparable }
+import ./comparables { Comparable }
 import ./fraction { Fraction }
 import ./rational { Rational, whole }
 import ./records { House }

@@ -1,3 +1,4 @@
+import ./adjustment
 import ./records { Sale }
 import ./samples { house, market, sale }
 

@@ -3,14 +3,29 @@
 part proofs/recency
 
 import big { Nat }
+import time
 import ./quartiles { Weight }
 import ./rational { Rational, whole }
-import ./records { HalfWeightAge }
+import ./records { HalfWeightAge, House, Sale }
 
 // In days. No two dates are further apart than this.
 pub type Age = Int where 0 <= it <= 7_000_000
 
 type Divisor = Int where 1 <= it <= 14_000_000
+
+pub spec fn days_old(sale: Sale, house: House) -> Int {
+  time.epoch_day(house.valuation_date) - time.epoch_day(sale.date)
+}
+
+pub spec fn ages_of(sales: [Sale], house: House) -> [Int] {
+  sales.map(sale => days_old(sale, house))
+}
+
+pub fn age_of(sale: Sale, house: House) -> Age {
+  claim result == days_old(sale, house)
+
+  time.days_between(sale.date, house.valuation_date)
+}
 
 // Only the ratios between weights matter, so they're all scaled up to whole numbers.
 pub fn weights(ages: [Age], half_weight_age: HalfWeightAge) -> List<Weight> {

@@ -1,3 +1,14 @@
+import ./samples { date, house, sale }
+
+test "ages count calendar days, leap days included" {
+  expect age_of(sale("a", "2026-06-15", 1), house()) == 0
+  expect age_of(sale("a", "2024-02-28", 1), house()) == 838
+  expect age_of(sale("a", "2024-03-01", 1), house()) == 836
+
+  last_day = House { ..house(), valuation_date: date("9999-12-31") }
+  expect age_of(sale("a", "0000-01-01", 1), last_day) == 3_652_424
+}
+
 fn shown(ages: List<Age>, half_weight_age: HalfWeightAge) -> Text {
   weights(ages, half_weight_age).map(weight => weight.decimal()).join(" ")
 }

@@ -2,12 +2,15 @@
 import big { Nat }
 import printf
 import unicode
-import ./adjustment { Comparable, Obstacle }
+import ./adjustment { Obstacle }
+import ./comparables { Comparable }
+import ./exclusions { Exclusion, Reason }
 import ./fraction { Fraction }
 import ./quartiles
+import ./recency
 import ./records { Feature, House, Policy }
 import ./rounding { Rounded, Step }
-import ./valuation { Appraisal, Estimate, Exclusion, Reason }
+import ./valuation { Appraisal, Estimate }
 
 pub fn render(
   appraisal: Appraisal,
@@ -108,7 +111,7 @@ fn comparable_cells(comparable: Comparable, house: House) -> List<Text> {
   [
     comparable.sale.id,
     "{comparable.sale.date}",
-    "{valuation.age(comparable.sale, house)}",
+    "{recency.age_of(comparable.sale, house)}",
     money(comparable.sale.price),
     comparable.index_ratio.to_fixed(4),
     comparable.condition_ratio.to_fixed(4),

@@ -17,7 +17,7 @@ fn mixed_sales() -> List<Sale> {
   ]
 }
 
-const exclusions = """
+const excluded_section = """
   Excluded  Sold             Price  Why
   gap       2026-03-01  305,000.00  no index for 2026-03
   late      2026-07-01  305,000.00  sold after the valuation date
@@ -42,7 +42,7 @@ test "a value comes with its working" {
     b     2026-06-15     0  310,000.00   1.0000       1.0000  310,000.00  65.71%  100.00%
     """
 
-  expect rendered(mixed_sales(), 2) == "{expected}\n\n{exclusions}"
+  expect rendered(mixed_sales(), 2) == "{expected}\n\n{excluded_section}"
 }
 
 test "a refusal shows the exclusions, and no value" {
@@ -58,7 +58,7 @@ test "a refusal shows the exclusions, and no value" {
     b     2026-06-15     0  310,000.00   1.0000       1.0000  310,000.00
     """
 
-  expect rendered(mixed_sales(), 3) == "{expected}\n\n{exclusions}"
+  expect rendered(mixed_sales(), 3) == "{expected}\n\n{excluded_section}"
 }
 
 test "a low outlier is said to be below the median" {

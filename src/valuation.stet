@@ -1,21 +1,19 @@
 // Values a house: adjusts the sales, removes outliers, and weighs the rest if there are enough.
 part proofs/valuation
 
-import time
-import ./adjustment { Comparable, Obstacle, can_adjust, is_adjusted, is_covered, is_usable }
-import ./fraction { Fraction, Positive, has_same_value }
+import ./adjustment { can_adjust, is_adjusted, is_covered, is_usable }
+import ./comparables { Comparable, are_same_comparables, prices_of, sales_of }
+import ./exclusions { Exclusion, are_same_exclusions, is_same_reason, outliers_of }
+import ./fraction { has_same_value }
 import ./grid
 import ./gross { LargeGross }
-import ./matching { values_match }
+import ./matching
 import ./outliers { Fence, is_fence_of, is_outside, is_same_fence }
 import ./quartiles { Point, Quartiles, are_quartiles }
 import ./rational { Rational }
-import ./recency { Age }
+import ./recency { Age, ages_of, days_old }
 import ./records { House, Market, Policy, Sale }
 import ./spread
-
-pub type Reason = cannot_adjust(Obstacle) | outlier(price: Fraction, fence: Fence)
-pub data Exclusion { sale: Sale, reason: Reason }
 
 pub data Estimate {
   points: List<Point>,  // one for each sale that was kept, in the same order
@@ -42,10 +40,6 @@ spec fn has_true_reason(
       and is_outside(fence, price)
   }
 }
-
-spec fn sales_of(comparables: [Comparable]) -> [Sale] { comparables.map(each => each.sale) }
-
-spec fn prices_of(comparables: [Comparable]) -> [Fraction] { comparables.map(each => each.price) }
 
 // Whether `adjusted` has all the sales that can be adjusted, and no others.
 spec fn are_adjusted(
@@ -88,10 +82,6 @@ spec fn is_screened(adjusted: [Comparable], kept: [Comparable], excluded: [Exclu
 spec fn times_listed(sale: Sale, kept: [Comparable], excluded: [Exclusion]) -> Int {
   kept.count(each => identical(each.sale, sale))
     + excluded.count(each => identical(each.sale, sale))
-}
-
-spec fn days_old(sale: Sale, house: House) -> Int {
-  time.epoch_day(house.valuation_date) - time.epoch_day(sale.date)
 }
 
 // A sale weighs H / (H + its age), so its weight times this is the same for every sale.
@@ -137,12 +127,6 @@ spec fn flags_gross(estimate: Estimate, kept: [Comparable], house: House, policy
   if policy.max_gross is not none { return estimate.large_gross is none }
   gross.is_largest(estimate.large_gross, kept, house)
 }
-
-spec fn outliers_of(excluded: [Exclusion]) -> [Sale] {
-  excluded.filter(each => each.reason is :outlier(_, _)).map(each => each.sale)
-}
-
-spec fn ages_of(sales: [Sale], house: House) -> [Int] { sales.map(sale => days_old(sale, house)) }
 
 spec fn weight_of(sales: [Sale], house: House, policy: Policy) -> Rational {
   recency.weight_of(ages_of(sales, house), policy.half_weight_age)
@@ -270,7 +254,7 @@ fn weigh(kept: [Comparable], excluded: [Exclusion], house: House, policy: Policy
   claim flags_gross(result, kept, house, policy)
   claim result.is_outweighed == outliers_outweigh(kept, excluded, house, policy)
 
-  ages = kept.map(comparable => age(comparable.sale, house))
+  ages = kept.map(comparable => recency.age_of(comparable.sale, house))
   prove ages == ages_of(sales_of(kept), house)
   weights = recency.weights(ages, policy.half_weight_age)
   points = List.filled_by(kept.size, i => Point { price: kept[i].price, weight: weights[i] })
@@ -288,39 +272,10 @@ fn outlier_ages(excluded: [Exclusion], house: House) -> List<Age> {
 
   var ages = List<Age>()
   for exclusion in excluded {
-    if exclusion.reason is :outlier(_, _) { ages.push(age(exclusion.sale, house)) }
+    if exclusion.reason is :outlier(_, _) { ages.push(recency.age_of(exclusion.sale, house)) }
   }
 
   ages
-}
-
-pub fn age(sale: Sale, house: House) -> Age {
-  claim result == days_old(sale, house)
-
-  time.days_between(sale.date, house.valuation_date)
-}
-
-// Whether these are the same sales, in any order, at the same adjusted prices.
-spec fn are_same_comparables(a: [Comparable], b: [Comparable]) -> Bool {
-  values_match(prices_of(a), sales_of(a), prices_of(b), sales_of(b))
-}
-
-spec fn is_same_reason(a: Reason, b: Reason) -> Bool {
-  match a {
-    :cannot_adjust(obstacle) =>
-      b is :cannot_adjust(other) and adjustment.is_same_obstacle(obstacle, other)
-    :outlier(price, fence) => b is :outlier(other_price, other_fence)
-      and has_same_value(price, other_price)
-      and is_same_fence(fence, other_fence)
-  }
-}
-
-spec fn are_same_exclusions(a: [Exclusion], b: [Exclusion]) -> Bool {
-  is_permutation(a.map(each => each.sale), b.map(each => each.sale)) and every one in a {
-    every other in b {
-      if identical(one.sale, other.sale) { is_same_reason(one.reason, other.reason) }
-    }
-  }
 }
 
 spec fn is_same_value(a: Estimate?, b: Estimate?) -> Bool {

@@ -73,12 +73,3 @@ test "the house needs an index level and a factor" {
     policy,
   ) fails :no_factor(_)
 }
-
-test "ages count calendar days, leap days included" {
-  expect age(sale("a", "2026-06-15", 1), house()) == 0
-  expect age(sale("a", "2024-02-28", 1), house()) == 838
-  expect age(sale("a", "2024-03-01", 1), house()) == 836
-
-  last_day = House { ..house(), valuation_date: date("9999-12-31") }
-  expect age(sale("a", "0000-01-01", 1), last_day) == 3_652_424
-}
