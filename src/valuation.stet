@@ -3,17 +3,17 @@ part proofs/valuation
 
 import ./adjustment { can_adjust, is_adjusted, is_covered, is_usable }
 import ./comparables { Comparable, are_same_comparables, prices_of, sales_of }
-import ./exclusions { Exclusion, are_same_exclusions, is_same_reason, outliers_of }
+import ./exclusions { Exclusion, are_same_exclusions, is_same_reason }
 import ./fraction { has_same_value }
 import ./grid
-import ./gross { LargeGross }
 import ./matching
 import ./outliers { Fence, is_fence_of, is_outside, is_same_fence }
 import ./quartiles { Point, Quartiles, are_quartiles }
-import ./rational { Rational }
-import ./recency { Age, ages_of, days_old }
+import ./recency { days_old }
 import ./records { House, Market, Policy, Sale }
-import ./spread
+import ./warnings/heavy_outliers { outliers_outweigh }
+import ./warnings/large_gross { LargeGross }
+import ./warnings/wide_range
 
 pub data Estimate {
   points: List<Point>,  // one for each sale that was kept, in the same order
@@ -119,27 +119,13 @@ spec fn is_estimate_of(
   are_weighted(estimate.points, kept, house, policy)
     and favors_newer(estimate.points, kept)
     and are_quartiles(estimate.points, estimate.quartiles)
-    and estimate.is_wide == spread.has_wide_pair(prices_of(kept))
+    and estimate.is_wide == wide_range.has_wide_pair(prices_of(kept))
 }
 
 spec fn flags_gross(estimate: Estimate, kept: [Comparable], house: House, policy: Policy) -> Bool {
   opaque
   if policy.max_gross is not none { return estimate.large_gross is none }
-  gross.is_largest(estimate.large_gross, kept, house)
-}
-
-spec fn weight_of(sales: [Sale], house: House, policy: Policy) -> Rational {
-  recency.weight_of(ages_of(sales, house), policy.half_weight_age)
-}
-
-spec fn outliers_outweigh(
-  kept: [Comparable],
-  excluded: [Exclusion],
-  house: House,
-  policy: Policy,
-) -> Bool {
-  opaque
-  weight_of(outliers_of(excluded), house, policy).is_above(weight_of(sales_of(kept), house, policy))
+  large_gross.is_largest(estimate.large_gross, kept, house)
 }
 
 // Fails with an Obstacle if the market has no index level or no factor for the house itself.
@@ -255,27 +241,15 @@ fn weigh(kept: [Comparable], excluded: [Exclusion], house: House, policy: Policy
   claim result.is_outweighed == outliers_outweigh(kept, excluded, house, policy)
 
   ages = kept.map(comparable => recency.age_of(comparable.sale, house))
-  prove ages == ages_of(sales_of(kept), house)
   weights = recency.weights(ages, policy.half_weight_age)
   points = List.filled_by(kept.size, i => Point { price: kept[i].price, weight: weights[i] })
   Estimate {
     points,
     quartiles: Quartiles.of(points),
-    is_wide: spread.is_wide(kept.map(each => each.price)),
+    is_wide: wide_range.is_wide(kept.map(each => each.price)),
     large_gross: if policy.max_gross is none { LargeGross.among(kept, house) } else { none },
-    is_outweighed: recency.outweigh(outlier_ages(excluded, house), ages, policy.half_weight_age),
+    is_outweighed: heavy_outliers.are_heavy(kept, excluded, house, policy),
   }
-}
-
-fn outlier_ages(excluded: [Exclusion], house: House) -> List<Age> {
-  claim result == ages_of(outliers_of(excluded), house)
-
-  var ages = List<Age>()
-  for exclusion in excluded {
-    if exclusion.reason is :outlier(_, _) { ages.push(recency.age_of(exclusion.sale, house)) }
-  }
-
-  ages
 }
 
 spec fn is_same_value(a: Estimate?, b: Estimate?) -> Bool {
@@ -309,7 +283,7 @@ pub proof fn order_is_ignored(
       and appraise(reordered_sales, house, reordered_market, policy) returns b {
     is_same_answer(a, b)
       and if a.estimate is some(one) and b.estimate is some(other) {
-        gross.is_same_warning(one.large_gross, other.large_gross)
+        large_gross.is_same_warning(one.large_gross, other.large_gross)
           and one.is_outweighed == other.is_outweighed
       }
   }
@@ -320,7 +294,7 @@ pub proof fn order_is_ignored(
     answers_match(a, sales, b, reordered_sales, house, market, policy)
     if a.estimate is some(one) and b.estimate is some(other) {
       gross_flags_match(one, a.kept, market, other, b.kept, reordered_market, house, policy)
-      outliers_weigh_alike(a, b, house, policy)
+      heavy_outliers.outliers_weigh_alike(a.kept, a.excluded, b.kept, b.excluded, house, policy)
     }
   }
 }

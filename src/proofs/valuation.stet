@@ -340,7 +340,7 @@ proof fn estimates_match(
   }
 
   prove quartiles.weights_match(a.points, a_sales, a_scale, b.points, b_sales, b_scale)
-  spread.wide_pairs_match(prices_of(a_kept), a_sales, prices_of(b_kept), b_sales)
+  wide_range.wide_pairs_match(prices_of(a_kept), a_sales, prices_of(b_kept), b_sales)
   (of_a, of_b) = (a.quartiles, b.quartiles)
   quartiles.quartiles_match(
     a.points,
@@ -391,7 +391,7 @@ proof fn gross_flags_match(
   require every each in a_kept { is_usable(each, house, a_market, policy.max_gross) }
   require every each in b_kept { is_usable(each, house, b_market, policy.max_gross) }
   require flags_gross(a, a_kept, house, policy), flags_gross(b, b_kept, house, policy)
-  claim gross.is_same_warning(a.large_gross, b.large_gross)
+  claim large_gross.is_same_warning(a.large_gross, b.large_gross)
 
   prove every each in b_kept { is_usable(each, house, a_market, policy.max_gross) } by {
     adjustment.lookups_match(each.sale, house, a_market, b_market)
@@ -400,7 +400,7 @@ proof fn gross_flags_match(
   kept_sales_have_twins(a_kept, b_kept, house, a_market, policy)
   kept_sales_have_twins(b_kept, a_kept, house, a_market, policy)
   if policy.max_gross is none {
-    gross.largest_match(a.large_gross, a_kept, b.large_gross, b_kept, house)
+    large_gross.largest_match(a.large_gross, a_kept, b.large_gross, b_kept, house)
   }
 }
 
@@ -414,38 +414,13 @@ proof fn kept_sales_have_twins(
   require is_permutation(sales_of(a), sales_of(b))
   require every each in a { is_usable(each, house, market, policy.max_gross) }
   require every each in b { is_usable(each, house, market, policy.max_gross) }
-  claim gross.have_twins(a, b, house)
+  claim large_gross.have_twins(a, b, house)
 
   prove every i in 0..a.size {
-    any other in b { gross.are_twins(a[i], other, house) }
+    any other in b { large_gross.are_twins(a[i], other, house) }
   } by {
     if sales_of(b).find_where(sale => identical(sale, sales_of(a)[i])) is some(twin) {
       adjustment.price_is_unique(a[i].price, b[twin].price, a[i].sale, house, market)
     }
   }
-}
-
-proof fn outliers_weigh_alike(a: Appraisal, b: Appraisal, house: House, policy: Policy) {
-  require are_same_comparables(a.kept, b.kept), are_same_exclusions(a.excluded, b.excluded)
-  claim outliers_outweigh(a.kept, a.excluded, house, policy)
-    == outliers_outweigh(b.kept, b.excluded, house, policy)
-
-  matching.filters_match(
-    a.excluded,
-    b.excluded,
-    each => each.sale,
-    each => each.reason is :outlier(_, _),
-    each => each.reason is :outlier(_, _),
-  )
-
-  // Each side of the comparison has the same sales in both runs.
-  sales_weigh_alike(outliers_of(a.excluded), outliers_of(b.excluded), house, policy)
-  sales_weigh_alike(sales_of(a.kept), sales_of(b.kept), house, policy)
-}
-
-proof fn sales_weigh_alike(a: [Sale], b: [Sale], house: House, policy: Policy) {
-  require is_permutation(a, b)
-  claim weight_of(a, house, policy) == weight_of(b, house, policy)
-
-  recency.weight_ignores_order(ages_of(a, house), ages_of(b, house), policy.half_weight_age)
 }

@@ -1,10 +1,10 @@
 // Tells when a kept sale was adjusted by so much that one of its figures may be wrong.
-part proofs/gross
+part proofs/large_gross
 
-import ./comparables { Comparable }
-import ./fraction { Fraction }
-import ./rational { Rational, whole }
-import ./records { House }
+import ../comparables { Comparable }
+import ../fraction { Fraction }
+import ../rational { Rational, whole }
+import ../records { House }
 
 const usual_percent = 25
 

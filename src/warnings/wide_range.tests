@@ -1,4 +1,4 @@
-import ./samples { number }
+import ../samples { number }
 
 fn are_wide(prices: [Str]) -> Bool { is_wide(prices.map(price => number(price))) }
 

@@ -1,4 +1,4 @@
-part of gross
+part of large_gross
 
 proof fn is_above_one(a: Rational, b: Rational, c: Rational) {
   claim if a.is_above(c) { a.is_above(b) or b.is_above(c) }

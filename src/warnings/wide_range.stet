@@ -1,6 +1,8 @@
 // Tells when prices are too far apart to trust, though none of them is an outlier.
-import ./fraction { Fraction, difference, has_same_value }
-import ./matching { values_match }
+part proofs/wide_range
+
+import ../fraction { Fraction, difference, has_same_value }
+import ../matching { values_match }
 
 spec fn is_over_twice(high: Fraction, low: Fraction) -> Bool {
   high.top() * low.bottom() > 2 * low.top() * high.bottom()
@@ -58,13 +60,6 @@ fn lowest_of(prices: [Fraction]) -> Fraction {
   prices[lowest]
 }
 
-proof fn wider_pair_is_wide(high: Fraction, low: Fraction, higher: Fraction, lower: Fraction) {
-  require is_over_twice(high, low), difference(high, higher) <= 0, difference(lower, low) <= 0
-  claim is_over_twice(higher, lower)
-
-  prove is_over_twice(high, lower)
-}
-
 // The same prices in another order, or in other terms, are as wide.
 pub proof fn wide_pairs_match<K: Exact>(a: [Fraction], a_keys: [K], b: [Fraction], b_keys: [K]) {
   require values_match(a, a_keys, b, b_keys)
@@ -73,21 +68,4 @@ pub proof fn wide_pairs_match<K: Exact>(a: [Fraction], a_keys: [K], b: [Fraction
   // A wide pair in either list has its twin in the other.
   wide_pair_carries_over(a, a_keys, b, b_keys)
   wide_pair_carries_over(b, b_keys, a, a_keys)
-}
-
-proof fn wide_pair_carries_over<K: Exact>(a: [Fraction], a_keys: [K], b: [Fraction], b_keys: [K]) {
-  require values_match(a, a_keys, b, b_keys)
-  claim if has_wide_pair(a) { has_wide_pair(b) }
-
-  permutation_has_same_items(a_keys, b_keys)
-  prove every i in 0..a.size {
-    every j in 0..a.size {
-      if is_over_twice(a[i], a[j]) { has_wide_pair(b) }
-    }
-  } by {
-    if b_keys.find_where(key => identical(key, a_keys[i])) is some(high)
-        and b_keys.find_where(key => identical(key, a_keys[j])) is some(low) {
-      wider_pair_is_wide(a[i], a[j], b[high], b[low])
-    }
-  }
 }

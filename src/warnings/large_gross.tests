@@ -1,6 +1,6 @@
-import ./adjustment
-import ./records { Sale }
-import ./samples { house, market, sale }
+import ../adjustment
+import ../records { Sale }
+import ../samples { house, market, sale }
 
 fn largest_of(sales: [Sale]) -> Text? {
   kept = sales.map(sold => adjustment.adjust(sold, house(), market()))
