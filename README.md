@@ -247,8 +247,8 @@ Proved, whenever the calculation finishes:
   of step 1. Before rounding, its price and those amounts add up to its adjusted price. Net is their
   sum and gross is the sum of their sizes, both as percentages of the full price.
 - **Features that match.** If every sale matches your house in every feature, and you set no gross
-  limit, the features change neither the value nor which sales are kept. A matching sale with no
-  concession adjusts to just its price times the two ratios.
+  limit, the features don't change the value, the warnings or which sales are kept. A matching sale
+  with no concession adjusts to just its price times the two ratios.
 - **Outliers.** Of the sales that pass step 1, exactly those beyond step 2's distance from the median
   are removed. Each has that distance and median as its reason. At least half are kept.
 - **Weights.** They're exactly those of step 4, with ages in calendar days. A newer sale always weighs

@@ -168,3 +168,24 @@ pub proof fn matches_add_nothing(
     )
   }
 }
+
+// Nor do they add to its gross.
+pub proof fn matches_add_no_gross(
+  sale: Sale,
+  index_ratio: Rational,
+  condition_ratio: Rational,
+  features: [Feature],
+) {
+  require matches(sale, features)
+  claim gross_of(amounts_for(sale, index_ratio, condition_ratio, features), sale.price)
+    .equals(gross_of(amounts_for(sale, index_ratio, condition_ratio, []), sale.price))
+
+  amounts = amounts_for(sale, index_ratio, condition_ratio, features)
+  prove every i in 3..amounts.size { amounts[i].top == 0 } by {
+    matching_amount_is_zero(features[i - 3], sale)
+  }
+
+  prove amounts[..3] == amounts_for(sale, index_ratio, condition_ratio, [])
+  zeros_add_no_size(amounts, 3)
+  equal_parts_are_equal_percents(sum_of_sizes(amounts), sum_of_sizes(amounts[..3]), sale.price)
+}

@@ -54,6 +54,12 @@ pub spec fn are_quartiles(points: [Point], answer: Quartiles) -> Bool {
     and is_quartile(points, 3, answer.upper)
 }
 
+pub spec fn are_same(a: Quartiles, b: Quartiles) -> Bool {
+  has_same_value(a.lower, b.lower)
+    and has_same_value(a.median, b.median)
+    and has_same_value(a.upper, b.upper)
+}
+
 pub fn Quartiles.of(points: [Point]) -> Quartiles {
   require points.size > 0
   claim are_quartiles(points, result)

@@ -11,6 +11,7 @@ import ./recency
 import ./records { Feature, House, Policy }
 import ./rounding { Rounded, Step }
 import ./valuation { Appraisal, Estimate }
+import ./warnings { Warnings }
 
 pub fn render(
   appraisal: Appraisal,
@@ -55,21 +56,21 @@ fn summary(appraisal: Appraisal, house: House, policy: Policy, step: Step?) -> T
     range_cells("Upper quartile", Rounded.of(estimate.quartiles.upper, step, estimate.points)),
   ]
 
-  "{heading}{warnings(estimate)}\n{unicode.format_table(rows, [:left, :right])}"
+  "{heading}{warning_lines(estimate.warnings)}\n{unicode.format_table(rows, [:left, :right])}"
 }
 
-fn warnings(estimate: Estimate) -> Text {
+fn warning_lines(raised: Warnings) -> Text {
   var found = List<Text>()
-  if estimate.is_wide {
+  if raised.is_wide {
     found.push("the highest adjusted price kept is more than twice the lowest")
   }
 
-  if estimate.large_gross is some(large) {
+  if raised.large_gross is some(large) {
     gross = large.percent.to_fixed(2)
     found.push("the largest gross adjustment kept is {gross}%, for {large.comparable.sale.id}")
   }
 
-  if estimate.is_outweighed {
+  if raised.is_outweighed {
     found.push("the outliers would have outweighed the sales that were kept")
   }
 

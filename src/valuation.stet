@@ -11,16 +11,12 @@ import ./outliers { Fence, is_fence_of, is_outside, is_same_fence }
 import ./quartiles { Point, Quartiles, are_quartiles }
 import ./recency { days_old }
 import ./records { House, Market, Policy, Sale }
-import ./warnings/heavy_outliers { outliers_outweigh }
-import ./warnings/large_gross { LargeGross }
-import ./warnings/wide_range
+import ./warnings { Warnings }
 
 pub data Estimate {
   points: List<Point>,  // one for each sale that was kept, in the same order
   quartiles: Quartiles,
-  is_wide: Bool,             // whether the highest of their prices is more than twice the lowest
-  large_gross: LargeGross?,  // always none if the user set a limit
-  is_outweighed: Bool,       // whether the outliers would have weighed more than the kept sales
+  warnings: Warnings,
 }
 
 // It has no estimate if too few sales were kept.
@@ -113,19 +109,14 @@ spec fn favors_newer(points: [Point], kept: [Comparable]) -> Bool {
 spec fn is_estimate_of(
   estimate: Estimate,
   kept: [Comparable],
+  excluded: [Exclusion],
   house: House,
   policy: Policy,
 ) -> Bool {
   are_weighted(estimate.points, kept, house, policy)
     and favors_newer(estimate.points, kept)
     and are_quartiles(estimate.points, estimate.quartiles)
-    and estimate.is_wide == wide_range.has_wide_pair(prices_of(kept))
-}
-
-spec fn flags_gross(estimate: Estimate, kept: [Comparable], house: House, policy: Policy) -> Bool {
-  opaque
-  if policy.max_gross is not none { return estimate.large_gross is none }
-  large_gross.is_largest(estimate.large_gross, kept, house)
+    and warnings.are_due(estimate.warnings, kept, excluded, house, policy)
 }
 
 // Fails with an Obstacle if the market has no index level or no factor for the house itself.
@@ -162,9 +153,7 @@ pub fn appraise(sales: [Sale], house: House, market: Market, policy: Policy) -> 
   }
 
   claim if succeeds and result.estimate is some(found) {
-    is_estimate_of(found, result.kept, house, policy)
-      and flags_gross(found, result.kept, house, policy)
-      and found.is_outweighed == outliers_outweigh(result.kept, result.excluded, house, policy)
+    is_estimate_of(found, result.kept, result.excluded, house, policy)
   }
 
   _ = adjustment.basis_at(market, house.valuation_date, house.condition)
@@ -187,7 +176,7 @@ pub fn appraise(sales: [Sale], house: House, market: Market, policy: Policy) -> 
 
   kept = without_outliers(adjusted, edit excluded)
   if kept.size < policy.minimum { return Appraisal { kept, excluded, estimate: none } }
-  estimate = weigh(kept, excluded, house, policy)
+  estimate = Estimate.of(kept, excluded, house, policy)
   Appraisal { kept, excluded, estimate }
 }
 
@@ -234,37 +223,42 @@ fn without_outliers(adjusted: [Comparable], edit excluded: List<Exclusion>) -> L
   kept
 }
 
-fn weigh(kept: [Comparable], excluded: [Exclusion], house: House, policy: Policy) -> Estimate {
+fn Estimate.of(
+  kept: [Comparable],
+  excluded: [Exclusion],
+  house: House,
+  policy: Policy,
+) -> Estimate {
   proved require kept.size > 0
-  claim is_estimate_of(result, kept, house, policy)
-  claim flags_gross(result, kept, house, policy)
-  claim result.is_outweighed == outliers_outweigh(kept, excluded, house, policy)
+  claim is_estimate_of(result, kept, excluded, house, policy)
 
-  ages = kept.map(comparable => recency.age_of(comparable.sale, house))
-  weights = recency.weights(ages, policy.half_weight_age)
-  points = List.filled_by(kept.size, i => Point { price: kept[i].price, weight: weights[i] })
+  points = weigh(kept, house, policy)
   Estimate {
     points,
     quartiles: Quartiles.of(points),
-    is_wide: wide_range.is_wide(kept.map(each => each.price)),
-    large_gross: if policy.max_gross is none { LargeGross.among(kept, house) } else { none },
-    is_outweighed: heavy_outliers.are_heavy(kept, excluded, house, policy),
+    warnings: Warnings.of(kept, excluded, house, policy),
   }
 }
 
-spec fn is_same_value(a: Estimate?, b: Estimate?) -> Bool {
+fn weigh(kept: [Comparable], house: House, policy: Policy) -> List<Point> {
+  claim are_weighted(result, kept, house, policy) and favors_newer(result, kept)
+
+  ages = kept.map(comparable => recency.age_of(comparable.sale, house))
+  weights = recency.weights(ages, policy.half_weight_age)
+  List.filled_by(kept.size, i => Point { price: kept[i].price, weight: weights[i] })
+}
+
+spec fn is_same_estimate(a: Estimate?, b: Estimate?) -> Bool {
   one = a else return b is none
   other = b else return false
-  has_same_value(one.quartiles.lower, other.quartiles.lower)
-    and has_same_value(one.quartiles.median, other.quartiles.median)
-    and has_same_value(one.quartiles.upper, other.quartiles.upper)
-    and one.is_wide == other.is_wide
+  quartiles.are_same(one.quartiles, other.quartiles)
+    and warnings.are_same(one.warnings, other.warnings)
 }
 
 spec fn is_same_answer(a: Appraisal, b: Appraisal) -> Bool {
   are_same_comparables(a.kept, b.kept)
     and are_same_exclusions(a.excluded, b.excluded)
-    and is_same_value(a.estimate, b.estimate)
+    and is_same_estimate(a.estimate, b.estimate)
 }
 
 // The order of the rows never changes the answer. Markets are `==` whatever the order of their
@@ -282,20 +276,12 @@ pub proof fn order_is_ignored(
   claim if appraise(sales, house, market, policy) returns a
       and appraise(reordered_sales, house, reordered_market, policy) returns b {
     is_same_answer(a, b)
-      and if a.estimate is some(one) and b.estimate is some(other) {
-        large_gross.is_same_warning(one.large_gross, other.large_gross)
-          and one.is_outweighed == other.is_outweighed
-      }
   }
 
   if appraise(sales, house, market, policy) returns a
       and appraise(reordered_sales, house, reordered_market, policy) returns b {
     market_order_is_ignored(b, reordered_sales, house, reordered_market, market, policy)
     answers_match(a, sales, b, reordered_sales, house, market, policy)
-    if a.estimate is some(one) and b.estimate is some(other) {
-      gross_flags_match(one, a.kept, market, other, b.kept, reordered_market, house, policy)
-      heavy_outliers.outliers_weigh_alike(a.kept, a.excluded, b.kept, b.excluded, house, policy)
-    }
   }
 }
 

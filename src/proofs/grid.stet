@@ -48,3 +48,31 @@ proof fn feature_adds_up(
     reached.plus(feature_amount(features[at], sale)),
   )
 }
+
+proof fn matching_amount_is_zero(feature: Feature, sale: Sale) {
+  require sale.figures.get(feature.name) is some(figure)
+    and has_same_value(figure, feature.quantity)
+  claim feature_amount(feature, sale).top == 0
+}
+
+proof fn zeros_add_no_size(amounts: [Rational], from: Int) {
+  require 0 <= from <= amounts.size, every i in from..amounts.size { amounts[i].top == 0 }
+  decreases amounts.size
+  claim sum_of_sizes(amounts).equals(sum_of_sizes(amounts[..from]))
+
+  if from < amounts.size {
+    rest = amounts[..amounts.size - 1]
+    zeros_add_no_size(rest, from)
+    prove sum_of_sizes(amounts) == sum_of_sizes(rest).plus(amounts[amounts.size - 1].size())
+    rational.equals_is_transitive(
+      sum_of_sizes(amounts),
+      sum_of_sizes(rest),
+      sum_of_sizes(rest[..from]),
+    )
+  }
+}
+
+proof fn equal_parts_are_equal_percents(a: Rational, b: Rational, price: Positive) {
+  require a.equals(b)
+  claim percent_of(a, price).equals(percent_of(b, price))
+}

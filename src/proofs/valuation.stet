@@ -1,6 +1,6 @@
 part of valuation
 
-// What `appraise` claims of its result.
+// What `appraise` claims of its result, in the same order.
 spec fn follows_method(
   appraisal: Appraisal,
   sales: [Sale],
@@ -13,12 +13,13 @@ spec fn follows_method(
     and (every sale: Sale {
       times_listed(sale, kept, excluded) == sales.count(each => identical(each, sale))
     })
-    and (every each in kept { each.sale.date <= house.valuation_date })
+    and (every each in kept { is_usable(each, house, market, policy.max_gross) })
     and (every each in excluded { has_true_reason(each, house, market, policy) })
     and (any adjusted: List<Comparable> {
       are_adjusted(adjusted, sales, house, market, policy) and is_screened(adjusted, kept, excluded)
     })
-    and if estimate is some(found) { is_estimate_of(found, kept, house, policy) }
+    and 2 * kept.size >= sales.count(sale => can_adjust(sale, house, market, policy.max_gross))
+    and if estimate is some(found) { is_estimate_of(found, kept, excluded, house, policy) }
 }
 
 proof fn market_order_is_ignored(
@@ -31,6 +32,10 @@ proof fn market_order_is_ignored(
 ) {
   require reordered == market, follows_method(appraisal, sales, house, market, policy)
   claim follows_method(appraisal, sales, house, reordered, policy)
+
+  prove every each in appraisal.kept { is_usable(each, house, reordered, policy.max_gross) } by {
+    adjustment.lookups_match(each.sale, house, market, reordered)
+  }
 
   prove every each in appraisal.excluded { has_true_reason(each, house, reordered, policy) } by {
     adjustment.lookups_match(each.sale, house, market, reordered)
@@ -71,6 +76,20 @@ proof fn method_holds_without_features(
   require every sale in sales { grid.matches(sale, house.features) }
   require follows_method(appraisal, sales, house, market, policy)
   claim follows_method(appraisal, sales, bare, market, policy)
+
+  prove every each in appraisal.kept {
+    grid.matches(each.sale, house.features) and is_usable(each, bare, market, policy.max_gross)
+  } by {
+    prove times_listed(each.sale, appraisal.kept, appraisal.excluded) > 0
+    prove grid.matches(each.sale, house.features)
+    adjustment.matching_sale_fares_alike(each.sale, house, bare, market)
+  }
+
+  if appraisal.estimate is some(found) {
+    warnings.warnings_hold_without_features(
+      found.warnings, appraisal.kept, appraisal.excluded, house, bare, policy,
+    )
+  }
 
   prove every each in appraisal.excluded { has_true_reason(each, bare, market, policy) } by {
     prove times_listed(each.sale, appraisal.kept, appraisal.excluded) > 0
@@ -133,7 +152,10 @@ proof fn answers_match(
 
   exclusions_match(a, a_sales, b, b_sales, house, market, policy)
   if a.estimate is some(of_a) and b.estimate is some(of_b) {
-    estimates_match(of_a, a.kept, of_b, b.kept, house, policy)
+    ranges_match(of_a, a.kept, of_b, b.kept, house, policy)
+    warnings.warnings_match(
+      of_a.warnings, a.kept, a.excluded, of_b.warnings, b.kept, b.excluded, house, market, policy,
+    )
   }
 }
 
@@ -303,7 +325,7 @@ proof fn fading_cancels(a_weight: Int, a_scale: Int, b_weight: Int, b_scale: Int
   claim b_scale * a_weight == a_scale * b_weight
 }
 
-proof fn estimates_match(
+proof fn ranges_match(
   a: Estimate,
   a_kept: [Comparable],
   b: Estimate,
@@ -313,8 +335,9 @@ proof fn estimates_match(
 ) {
   require are_same_comparables(a_kept, b_kept), a_kept.size > 0, b_kept.size > 0
   require every each in a_kept { each.sale.date <= house.valuation_date }
-  require is_estimate_of(a, a_kept, house, policy), is_estimate_of(b, b_kept, house, policy)
-  claim is_same_value(a, b)
+  require are_weighted(a.points, a_kept, house, policy), are_quartiles(a.points, a.quartiles)
+  require are_weighted(b.points, b_kept, house, policy), are_quartiles(b.points, b.quartiles)
+  claim quartiles.are_same(a.quartiles, b.quartiles)
 
   (a_sales, b_sales) = (sales_of(a_kept), sales_of(b_kept))
   permutation_has_same_items(a_sales, b_sales)
@@ -340,7 +363,6 @@ proof fn estimates_match(
   }
 
   prove quartiles.weights_match(a.points, a_sales, a_scale, b.points, b_sales, b_scale)
-  wide_range.wide_pairs_match(prices_of(a_kept), a_sales, prices_of(b_kept), b_sales)
   (of_a, of_b) = (a.quartiles, b.quartiles)
   quartiles.quartiles_match(
     a.points,
@@ -375,52 +397,4 @@ proof fn estimates_match(
     of_a.upper,
     of_b.upper,
   )
-}
-
-proof fn gross_flags_match(
-  a: Estimate,
-  a_kept: [Comparable],
-  a_market: Market,
-  b: Estimate,
-  b_kept: [Comparable],
-  b_market: Market,
-  house: House,
-  policy: Policy,
-) {
-  require a_market == b_market, is_permutation(sales_of(a_kept), sales_of(b_kept))
-  require every each in a_kept { is_usable(each, house, a_market, policy.max_gross) }
-  require every each in b_kept { is_usable(each, house, b_market, policy.max_gross) }
-  require flags_gross(a, a_kept, house, policy), flags_gross(b, b_kept, house, policy)
-  claim large_gross.is_same_warning(a.large_gross, b.large_gross)
-
-  prove every each in b_kept { is_usable(each, house, a_market, policy.max_gross) } by {
-    adjustment.lookups_match(each.sale, house, a_market, b_market)
-  }
-
-  kept_sales_have_twins(a_kept, b_kept, house, a_market, policy)
-  kept_sales_have_twins(b_kept, a_kept, house, a_market, policy)
-  if policy.max_gross is none {
-    large_gross.largest_match(a.large_gross, a_kept, b.large_gross, b_kept, house)
-  }
-}
-
-proof fn kept_sales_have_twins(
-  a: [Comparable],
-  b: [Comparable],
-  house: House,
-  market: Market,
-  policy: Policy,
-) {
-  require is_permutation(sales_of(a), sales_of(b))
-  require every each in a { is_usable(each, house, market, policy.max_gross) }
-  require every each in b { is_usable(each, house, market, policy.max_gross) }
-  claim large_gross.have_twins(a, b, house)
-
-  prove every i in 0..a.size {
-    any other in b { large_gross.are_twins(a[i], other, house) }
-  } by {
-    if sales_of(b).find_where(sale => identical(sale, sales_of(a)[i])) is some(twin) {
-      adjustment.price_is_unique(a[i].price, b[twin].price, a[i].sale, house, market)
-    }
-  }
 }

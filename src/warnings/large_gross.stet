@@ -1,10 +1,12 @@
 // Tells when a kept sale was adjusted by so much that one of its figures may be wrong.
 part proofs/large_gross
 
-import ../comparables { Comparable }
+import ../adjustment { is_usable }
+import ../comparables { Comparable, sales_of }
 import ../fraction { Fraction }
+import ../grid
 import ../rational { Rational, whole }
-import ../records { House }
+import ../records { House, Market }
 
 const usual_percent = 25
 
@@ -29,8 +31,8 @@ spec fn is_large(gross: Rational) -> Bool { gross.is_above(whole(25)) }
 pub spec fn is_largest(found: LargeGross?, kept: [Comparable], house: House) -> Bool {
   large = found else return every each in kept { not is_large(each.gross(house)) }
   (any each in kept { identical(each, large.comparable) })
-    and large.percent.value() == large.comparable.gross(house)
-    and is_large(large.percent.value())
+    and large.percent.value().equals(large.comparable.gross(house))
+    and is_large(large.comparable.gross(house))
     and every each in kept {
       not rank(each, house).is_above(rank(large.comparable, house))
     }
@@ -39,11 +41,15 @@ pub spec fn is_largest(found: LargeGross?, kept: [Comparable], house: House) -> 
 // Returns the sale with the largest gross adjustment, unless that's 25% or less.
 pub fn LargeGross.among(kept: [Comparable], house: House) -> LargeGross? {
   claim is_largest(result, kept, house)
+  claim if result is some(large) { large.percent.value() == large.comparable.gross(house) }
 
   usual = Fraction(usual_percent)
   var largest: LargeGross? = none
   for at, comparable in kept {
     invariant is_largest(largest, kept[..at], house)
+    invariant if largest is some(leader) {
+      leader.percent.value() == leader.comparable.gross(house)
+    }
 
     found = LargeGross { comparable, percent: comparable.grid(house).gross }
     leads = if largest is some(leader) {
@@ -71,19 +77,6 @@ fn LargeGross.outranks(self, other: LargeGross) -> Bool {
   if order == 0 { @comparable.is_listed_before(other.comparable) } else { order > 0 }
 }
 
-// Whether each sale of `a` is also in `b`, with the same gross and adjusted price.
-pub spec fn have_twins(a: [Comparable], b: [Comparable], house: House) -> Bool {
-  every one in a {
-    any other in b { are_twins(one, other, house) }
-  }
-}
-
-pub spec fn are_twins(a: Comparable, b: Comparable, house: House) -> Bool {
-  a.sale.id == b.sale.id
-    and a.gross(house) == b.gross(house)
-    and fraction.has_same_value(a.price, b.price)
-}
-
 pub spec fn is_same_warning(a: LargeGross?, b: LargeGross?) -> Bool {
   one = a else return b is none
   other = b else return false
@@ -98,14 +91,49 @@ pub proof fn largest_match(
   of_b: LargeGross?,
   b: [Comparable],
   house: House,
+  market: Market,
 ) {
-  require have_twins(a, b, house), have_twins(b, a, house)
+  require is_permutation(sales_of(a), sales_of(b))
+  require every each in a { is_usable(each, house, market, none) }
+  require every each in b { is_usable(each, house, market, none) }
   require is_largest(of_a, a, house), is_largest(of_b, b, house)
   claim is_same_warning(of_a, of_b)
 
   // Each has a twin in the other list, so neither ranks above the other.
+  kept_sales_have_twins(a, b, house, market)
+  kept_sales_have_twins(b, a, house, market)
   if of_a is some(one) and of_b is some(other) {
     twin_is_no_higher(one.comparable, other.comparable, b, house)
     twin_is_no_higher(other.comparable, one.comparable, a, house)
+    (gross, other_gross) = (one.comparable.gross(house), other.comparable.gross(house))
+    rational.equals_is_transitive(one.percent.value(), gross, other_gross)
+    rational.equals_is_transitive(one.percent.value(), other_gross, other.percent.value())
+  }
+}
+
+// Features that every kept sale matches don't change the warning.
+pub proof fn largest_holds_without_features(
+  found: LargeGross?,
+  kept: [Comparable],
+  house: House,
+  bare: House,
+) {
+  require bare.features.size == 0, every each in kept { grid.matches(each.sale, house.features) }
+  require is_largest(found, kept, house)
+  claim is_largest(found, kept, bare)
+
+  prove every each in kept {
+    each.gross(house).equals(each.gross(bare))
+      and is_large(each.gross(house)) == is_large(each.gross(bare))
+  } by {
+    gross_holds_without_features(each, house, bare)
+  }
+
+  if found is some(large) {
+    named = large.comparable
+    rational.equals_is_transitive(large.percent.value(), named.gross(house), named.gross(bare))
+    prove every each in kept { not rank(each, bare).is_above(rank(named, bare)) } by {
+      equal_grosses_rank_alike(each, named, house, bare)
+    }
   }
 }
