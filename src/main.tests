@@ -2,43 +2,30 @@
 import random
 import shlex
 import server/scenarios { CommandResult, run_command, start_command, write_file }
+import ./command/helpers {
+  Setup, bad_input, files, printed, section, seller_paid, table_rows, with_features, write_features,
+}
 import ./model
 import ./spelling { respelled }
 
-const files = "--sales sales.csv --index index.csv --factors factors.csv"
-const usual = "{files} --date 2026-06-15 --condition Good"
+pub fn with_tool(scene: fn()) { scenarios.run(main, autostart: false, scene) }
 
-const sales_csv = """
+const mid_june = Setup { date: "2026-06-15", index: "2026-06,100", condition: "Good" }
+
+const three_sales = """
   id,date,price,condition
   a,2026-06-15,300000,good
   b,2026-06-14,310000,good
   late,2026-06-16,305000,good
   """
 
-fn with_tool(scene: fn()) {
-  scenarios.run(
-    main,
-    autostart: false,
-    files: [
-      ("sales.csv", sales_csv),
-      ("index.csv", "month,index\n2026-06,100\n"),
-      ("factors.csv", "condition,factor\ngood,1\n"),
-    ],
-    scene,
-  )
-}
-
-fn bad_input(message: Str) -> CommandResult {
-  CommandResult { exit_code: 2, stderr: "comps: {message}\n" }
-}
-
 test "a value exits with 0, and a refusal with 1" with scenarios {
   with_tool(() => {
-    valued = run_command("{usual} --minimum 2")
+    valued = mid_june.run(three_sales, "--minimum 2")
     expect valued.exit_code == 0 and valued.stderr == ""
     expect valued.stdout.contains("Median          300,000.00\n")
 
-    declined = run_command("{usual} --minimum 3")
+    declined = mid_june.run(three_sales, "--minimum 3")
     expect declined.exit_code == 1 and declined.stderr == ""
     expect declined.stdout.contains(
       "late      2026-06-16  305,000.00  sold after the valuation date"
@@ -72,22 +59,20 @@ test "the examples print what README.md shows" with scenarios {
 
 test "the user chooses how fast weight fades" with scenarios {
   with_tool(() => {
-    expect run_command("{usual} --minimum 1").stdout.contains("49.86%")
-    expect run_command("{usual} --minimum 1 --half-weight-age 1").stdout.contains("33.33%")
+    expect mid_june.run(three_sales, "--minimum 1").stdout.contains("49.86%")
+    expect mid_june.run(three_sales, "--minimum 1 --half-weight-age 1").stdout.contains("33.33%")
   })
 }
 
 test "bad input exits with 2 and says where it is" with scenarios {
   with_tool(() => {
-    expect run_command("{files} --date 2026-07-01 --condition good --minimum 1")
+    expect Setup { ..mid_june, date: "2026-07-01" }.run(three_sales, "--minimum 1")
       == bad_input("can't value the house: no index for 2026-07")
-    expect run_command("{files} --date 2026-06-15 --condition odd --minimum 1")
+    expect Setup { ..mid_june, condition: "odd" }.run(three_sales, "--minimum 1")
       == bad_input("can't value the house: no factor for the condition \"odd\"")
-    expect run_command("{usual.replace("sales.csv", "x")} --minimum 1")
+    expect run_command(mid_june.prepare(three_sales, "--minimum 1").replace("sales.csv", "x"))
       == bad_input("\"x\": no such file or folder")
-
-    write_file("index.csv", "month,index\n2026-06,100\n2026-06,101\n")
-    expect run_command("{usual} --minimum 1")
+    expect Setup { ..mid_june, index: "2026-06,100\n2026-06,101" }.run(three_sales, "--minimum 1")
       == bad_input("index.csv, line 3: the month \"2026-06\" is listed twice")
   })
 }
@@ -100,7 +85,7 @@ test "a wrong option exits with 2" with scenarios {
       "--minimum 3 --minimum 1",
       "--minimum 1 --half-weight-age 0",
     ] {
-      refused = run_command("{usual} {options}".trim())
+      refused = mid_june.run(three_sales, "{options}")
       expect refused.exit_code == 2 and refused.stdout == ""
     }
   })
@@ -108,7 +93,7 @@ test "a wrong option exits with 2" with scenarios {
 
 test "a reader that goes away ends the tool with 141" with scenarios {
   with_tool(() => {
-    process = start_command("{usual} --minimum 1")
+    process = start_command(mid_june.prepare(three_sales, "--minimum 1"))
     process.close_output()
     expect process.wait_for_exit(1m) == 141
   })
@@ -147,20 +132,8 @@ fn run_shuffled(
   run_command(command)
 }
 
-// Returns the lines of the report's section that starts with `heading`.
-fn section(output: Str, heading: Str) -> List<Str> {
-  found = output.split_text("\n\n").first_where(part => part.starts_with(heading)) else return []
-  found.lines()
-}
-
 fn listed_sales(output: Str, heading: Str) -> List<Int> {
   section(output, heading).filter_map(line => line.cut(' ').0.trim_prefix("s").to_int()).sorted()
-}
-
-// Returns a table's rows without its header, and with one space between cells.
-fn table_rows(output: Str, heading: Str) -> List<Text> {
-  lines = section(output, heading).map(line => line.words().list().join(" "))
-  lines.filter(line => not line.starts_with(heading))
 }
 
 type SmallMinimum = Int where 1 <= it <= 4
@@ -264,11 +237,9 @@ test "features in which every sale matches the house only add two tables" (
 test "a sale that's pasted twice can't make up the minimum" with scenarios {
   with_tool(() => {
     for pasted in ["1 Elm St\u{200b}", "\u{200e}1 Elm St", "1\u{a0}Elm St", "1  Elm St"] {
-      write_file(
-        "sales.csv",
-        "id,date,price,condition\n1 Elm St,2026-06-01,300000,good\n{pasted},2026-06-01,300000,good",
-      )
-      refused = run_command("{usual} --minimum 2")
+      sales =
+        "id,date,price,condition\n1 Elm St,2026-06-01,300000,good\n{pasted},2026-06-01,300000,good"
+      refused = mid_june.run(sales, "--minimum 2")
       expect refused.exit_code == 2 and refused.stdout == ""
       expect refused.stderr.starts_with("comps: sales.csv, line 3: the id ")
       expect refused.stderr.ends_with(" is listed twice\n")
@@ -278,8 +249,8 @@ test "a sale that's pasted twice can't make up the minimum" with scenarios {
 
 test "a condition that's pasted with an invisible character still has its factor" with scenarios {
   with_tool(() => {
-    write_file("sales.csv", "id,date,price,condition\na,2026-06-01,300000,good\u{200e}\n")
-    expect run_command("{usual} --minimum 1").stdout.contains("Sales kept: 1 of 1")
+    sales = "id,date,price,condition\na,2026-06-01,300000,good\u{200e}\n"
+    expect mid_june.run(sales, "--minimum 1").stdout.contains("Sales kept: 1 of 1")
   })
 }
 
@@ -316,7 +287,7 @@ test "how a condition or a column's name is spelled never changes the report" (s
   })
 }
 
-const end_of_june = "{files} --date 2026-06-30 --condition good"
+const end_of_june = Setup { date: "2026-06-30", index: "2026-06,100" }
 
 fn ditto_error(file: Str, line: Int) -> CommandResult {
   bad_input(
@@ -351,8 +322,8 @@ test "ditto marks stop the run, and don't swallow a sale" with scenarios {
         """,
     ] {
       for ending in ["\n", "\r\n"] {
-        write_file("sales.csv", "{typed}\n".replace("\n", ending))
-        expect run_command("{end_of_june} --minimum 3") == ditto_error("sales.csv", 3)
+        sales = "{typed}\n".replace("\n", ending)
+        expect end_of_june.run(sales, "--minimum 3") == ditto_error("sales.csv", 3)
       }
     }
   })
@@ -379,28 +350,23 @@ fn report_on_three(supplied: Int) -> Text {
 
 test "remarks may run over several lines" with scenarios {
   with_tool(() => {
-    write_file(
-      "sales.csv",
-      "id,date,price,condition,notes\nA,2026-06-01,300000,good,\"New roof.\nPool, too.\"\n"
-        + "B,2026-06-01,305000,good,\"\"\"\"\nC,2026-06-01,310000,good,\", as above\"\n",
-    )
-    expect run_command("{end_of_june} --minimum 3")
+    sales = "id,date,price,condition,notes\nA,2026-06-01,300000,good,\"New roof.\nPool, too.\"\n"
+      + "B,2026-06-01,305000,good,\"\"\"\"\nC,2026-06-01,310000,good,\", as above\"\n"
+    expect end_of_june.run(sales, "--minimum 3")
       == CommandResult { exit_code: 0, stdout: report_on_three(3) }
   })
 }
 
 test "an export may have two unused columns with one name" with scenarios {
   with_tool(() => {
-    write_file(
-      "sales.csv",
+    sales = """
+      id,date,price,condition,notes,Notes
+      A,2026-06-01,300000,good,a,b
+      B,2026-06-01,305000,good,,
+      C,2026-06-01,310000,good,,
+      D,2026-06-01,3000000,good,,
       """
-        id,date,price,condition,notes,Notes
-        A,2026-06-01,300000,good,a,b
-        B,2026-06-01,305000,good,,
-        C,2026-06-01,310000,good,,
-        D,2026-06-01,3000000,good,,
-        """,
-    )
+    command = end_of_june.prepare(sales, "--minimum 3")
     write_file("index.csv", "source,month,index,source\nx,2026-06,200,y\n")
     write_file("factors.csv", "condition,factor,price,price\ngood,1,,\n")
     excluded = """
@@ -408,30 +374,23 @@ test "an export may have two unused columns with one name" with scenarios {
       D         2026-06-01  3,000,000.00  outlier: adjusts to 3,000,000.00, more than 30,750.00 above 307,500.00
       """
 
-    expect run_command("{end_of_june} --minimum 3")
+    expect run_command(command)
       == CommandResult { exit_code: 0, stdout: "{report_on_three(4)}\n{excluded}\n" }
 
-    write_file("sales.csv", "id,date,price,condition,Price\nA,2026-06-01,300000,good,310000\n")
-    expect run_command("{end_of_june} --minimum 1")
+    repeated = "id,date,price,condition,Price\nA,2026-06-01,300000,good,310000\n"
+    expect end_of_june.run(repeated, "--minimum 1")
       == bad_input("sales.csv, line 1: two columns have the same name: price")
   })
 }
 
-fn run_on_sales(rows: Str, minimum: Int) -> CommandResult {
-  write_file("sales.csv", "id,date,price,condition\n{rows}\n")
-  write_file("index.csv", "month,index\n2026-05,160\n2026-06,200\n")
-  run_command("{end_of_june} --minimum {minimum}")
-}
-
-fn valued(report: Str) -> CommandResult {
-  CommandResult { exit_code: 0, stdout: "Valuation date: 2026-06-30\nCondition: good\n{report}\n" }
-}
-
-const one_slip = "A,2026-06-01,300000,good\nB,2026-06-01,3000000,good"
+const one_slip = "id,date,price,condition\nA,2026-06-01,300000,good\nB,2026-06-01,3000000,good"
 
 test "a wild range still has its value, with a warning" with scenarios {
   with_tool(() => {
-    expect run_on_sales(one_slip, 2) == valued("""
+    setup = Setup { date: "2026-06-30", index: "2026-05,160\n2026-06,200" }
+    expect setup.run(one_slip, "--minimum 2") == printed(0, """
+      Valuation date: 2026-06-30
+      Condition: good
       Sales kept: 2 of 2 (minimum 2)
       Warning: the highest adjusted price kept is more than twice the lowest.
 
@@ -445,7 +404,9 @@ test "a wild range still has its value, with a warning" with scenarios {
       """)
 
     two_slips = "{one_slip}\nC,2026-06-01,310000,good\nD,2026-06-01,3100000,good"
-    expect run_on_sales(two_slips, 3) == valued("""
+    expect setup.run(two_slips, "--minimum 3") == printed(0, """
+      Valuation date: 2026-06-30
+      Condition: good
       Sales kept: 4 of 4 (minimum 3)
       Warning: the highest adjusted price kept is more than twice the lowest.
 
@@ -464,7 +425,11 @@ test "a wild range still has its value, with a warning" with scenarios {
 
 test "there's no warning at exactly twice the adjusted price, or with no value" with scenarios {
   with_tool(() => {
-    expect run_on_sales("A,2026-05-31,240000,good\nB,2026-06-30,600000,good", 2) == valued("""
+    setup = Setup { date: "2026-06-30", index: "2026-05,160\n2026-06,200" }
+    sales = "id,date,price,condition\nA,2026-05-31,240000,good\nB,2026-06-30,600000,good"
+    expect setup.run(sales, "--minimum 2") == printed(0, """
+      Valuation date: 2026-06-30
+      Condition: good
       Sales kept: 2 of 2 (minimum 2)
 
       Lower quartile  300,000.00
@@ -476,25 +441,23 @@ test "there's no warning at exactly twice the adjusted price, or with no value" 
       B     2026-06-30     0  600,000.00   1.0000       1.0000  600,000.00  53.85%  100.00%
       """)
 
-    declined = run_on_sales(one_slip, 3)
+    declined = setup.run(one_slip, "--minimum 3")
     expect declined.exit_code == 1 and not declined.stdout.contains("Warning")
   })
 }
 
-// Writes these sales, with the index and the factors that the grid's tests share.
-fn write_market(sales: Str) {
-  write_file("sales.csv", sales)
-  write_file("index.csv", "month,index\n2026-03,100\n2026-05,104\n2026-06,102\n")
-  write_file("factors.csv", "condition,factor\naverage,1.00\ngood,1.05\nexcellent,1.12\n")
+const june = Setup {
+  date: "2026-06-15",
+  index: "2026-03,100\n2026-05,104\n2026-06,102",
+  factors: "average,1.00\ngood,1.05\nexcellent,1.12",
+  condition: "Good",
 }
-
-const seller_paid = "--concessions 'seller paid'"
 
 test "a concession lowers the value only if its column is named" with scenarios {
   with_tool(() => {
-    write_market("id,date,price,condition,Seller Paid\nA,2026-06-01,300000,good,5000\n")
-    expect run_command("{usual} --minimum 1").stdout.contains("Median          300,000.00\n")
-    expect run_command("{usual} --minimum 1 --concessions 'SELLER  paid'").stdout
+    sales = "id,date,price,condition,Seller Paid\nA,2026-06-01,300000,good,5000\n"
+    expect june.run(sales, "--minimum 1").stdout.contains("Median          300,000.00\n")
+    expect june.run(sales, "--minimum 1 --concessions 'SELLER  paid'").stdout
       .contains("Median          295,000.00\n")
   })
 }
@@ -502,35 +465,31 @@ test "a concession lowers the value only if its column is named" with scenarios 
 test "a bad concession or concession column stops the run" with scenarios {
   with_tool(() => {
     for sold in ["2026-06-01", "2026-07-01"] {
-      write_market("id,date,price,condition,seller paid\nA,{sold},300000,good,300000\n")
-      expect run_command("{usual} --minimum 1 {seller_paid}")
+      sales = "id,date,price,condition,seller paid\nA,{sold},300000,good,300000\n"
+      expect june.run(sales, "--minimum 1 {seller_paid}")
         == bad_input(`sales.csv, line 2: the seller paid "300000" isn't below the price`)
     }
 
-    write_market("id,date,price,condition,,credit,Credit\nA,2026-06-01,300000,good,1,1,1\n")
-    expect run_command("{usual} --minimum 1 {seller_paid}")
+    sales = "id,date,price,condition,,credit,Credit\nA,2026-06-01,300000,good,1,1,1\n"
+    expect june.run(sales, "--minimum 1 {seller_paid}")
       == bad_input("sales.csv, line 1: the header has no column named seller paid")
-    expect run_command("{usual} --minimum 1 --concessions credit")
+    expect june.run(sales, "--minimum 1 --concessions credit")
       == bad_input("sales.csv, line 1: two columns have the same name: credit")
     for name in ["id", "Date", " price", "condition", "", " "] {
-      expect run_command("{usual} --minimum 1 --concessions '{name}'")
+      expect june.run(sales, "--minimum 1 --concessions '{name}'")
         == bad_input("--concessions needs a column of its own, and can't use \"{name}\"")
     }
   })
 }
 
-fn printed(exit_code: u8, report: Str) -> CommandResult {
-  CommandResult { exit_code, stdout: "{report}\n" }
-}
-
 test "the grid rounds an amount by its size, and gives zero no sign" with scenarios {
   with_tool(() => {
-    write_market("""
+    sales = """
       id,date,price,condition,seller paid,area
       A,2026-06-01,300000,good,0.004,big
       B,2026-06-01,300000,good,2500.005,
-      """)
-    expect run_command("{usual} --minimum 2 {seller_paid}") == printed(0, """
+      """
+    expect june.run(sales, "--minimum 2 {seller_paid}") == printed(0, """
       Valuation date: 2026-06-15
       Condition: good
       Sales kept: 2 of 2 (minimum 2)
@@ -550,17 +509,13 @@ test "the grid rounds an amount by its size, and gives zero no sign" with scenar
   })
 }
 
-fn write_features(rows: Str) { write_file("features.csv", "feature,house,rate\n{rows}") }
-
-const with_features = "--features features.csv"
-
 test "a bad figure or feature column stops the run" with scenarios {
   with_tool(() => {
-    write_market("""
+    sales = """
       id,date,price,condition,area,lot,Lot
       A,2026-06-01,300000,good,1800,1,1
       B,2026-07-01,300000,good,1800 sq ft,1,1
-      """)
+      """
     for (rows, message) in [
       (
         "area,1800,100",
@@ -571,11 +526,11 @@ test "a bad figure or feature column stops the run" with scenarios {
       ("area,1,1\nArea,2,2", `features.csv, line 3: the feature "Area" is listed twice`),
     ] {
       write_features(rows)
-      expect run_command("{usual} --minimum 1 {with_features}") == bad_input(message)
+      expect june.run(sales, "--minimum 1 {with_features}") == bad_input(message)
     }
 
     write_features("area,1800,100")
-    expect run_command("{usual} --minimum 1 {with_features} --concessions AREA") == bad_input(
+    expect june.run(sales, "--minimum 1 {with_features} --concessions AREA") == bad_input(
       `features.csv, line 2: the feature "area" isn't allowed, since it's the concession column`
     )
   })
@@ -583,9 +538,9 @@ test "a bad figure or feature column stops the run" with scenarios {
 
 test "a table with no rows is left out" with scenarios {
   with_tool(() => {
-    write_market("id,date,price,condition,area\nA,2026-06-01,300000,good,\n")
+    sales = "id,date,price,condition,area\nA,2026-06-01,300000,good,\n"
     write_features("Area,01800,-0.50")
-    expect run_command("{usual} --minimum 1 {with_features}") == printed(1, """
+    expect june.run(sales, "--minimum 1 {with_features}") == printed(1, """
       Valuation date: 2026-06-15
       Condition: good
       Sales kept: 0 of 1 (minimum 1)
@@ -600,8 +555,8 @@ test "a table with no rows is left out" with scenarios {
       """)
 
     write_features("")
-    expect run_command("{usual} --minimum 1 {with_features}").stdout
-      == run_command("{usual} --minimum 1").stdout + """
+    expect june.run(sales, "--minimum 1 {with_features}").stdout
+      == june.run(sales, "--minimum 1").stdout + """
 
         Grid  Concession  Market  Condition    Net  Gross
         A           0.00    0.00       0.00  0.00%  0.00%
@@ -612,15 +567,15 @@ test "a table with no rows is left out" with scenarios {
 
 test "the three options work together" with scenarios {
   with_tool(() => {
-    write_market("""
+    sales = """
       id,date,price,condition,Area,baths,age,Seller Paid
       A,2026-03-17,300000,average,2000,2,20,5000
       B,2026-05-16,310000,good,1700,2.5,30,
       C,2026-06-15,335000,excellent,1850,2,12,0
       D,2026-06-01,390000,good,2900,3.5,20,0
-      """)
+      """
     write_features("Baths,2,6000\narea,1850,85\nage,20,-400\n")
-    expect run_command("{usual} --minimum 3 {with_features} {seller_paid} --max-gross 25")
+    expect june.run(sales, "--minimum 3 {with_features} {seller_paid} --max-gross 25")
       == printed(0, """
         Valuation date: 2026-06-15
         Condition: good
@@ -653,14 +608,14 @@ test "the three options work together" with scenarios {
 
 test "exactly the gross limit passes, and a hair over it doesn't" with scenarios {
   with_tool(() => {
-    write_market("""
+    sales = """
       id,date,price,condition,area,garage
       A,2026-06-01,300000,good,1950,0
       B,2026-06-01,299999.99,good,1950,0
       C,2026-06-01,305000,good,1800,1
-      """)
+      """
     write_features("area,1800,100\ngarage,1,15000\n")
-    expect run_command("{usual} --minimum 3 {with_features} --max-gross 10") == printed(1, """
+    expect june.run(sales, "--minimum 3 {with_features} --max-gross 10") == printed(1, """
       Valuation date: 2026-06-15
       Condition: good
       Sales kept: 2 of 3 (minimum 3)
@@ -687,7 +642,7 @@ test "exactly the gross limit passes, and a hair over it doesn't" with scenarios
 
 test "a sale is excluded for the first of its faults" with scenarios {
   with_tool(() => {
-    write_market("""
+    sales = """
       id,date,price,condition,lot,area
       A,2026-06-01,300000,good,0,1800
       B,2026-06-01,300000,good,,
@@ -695,9 +650,9 @@ test "a sale is excluded for the first of its faults" with scenarios {
       D,2026-06-01,300000,good,0,4800
       E,2026-06-20,300000,good,0,
       F,2026-06-01,300000,good, ,1800
-      """)
+      """
     write_features("lot,0,1.25\narea,1800,100\n")
-    expect run_command("{usual} --minimum 1 {with_features} --max-gross 50") == printed(0, """
+    expect june.run(sales, "--minimum 1 {with_features} --max-gross 50") == printed(0, """
       Valuation date: 2026-06-15
       Condition: good
       Sales kept: 1 of 6 (minimum 1)
@@ -728,7 +683,7 @@ test "a sale is excluded for the first of its faults" with scenarios {
 
 test "a sale that's over the limit plays no part in the outlier test" with scenarios {
   with_tool(() => {
-    write_market("""
+    sales = """
       id,date,price,condition,area
       A,2026-06-01,300000,good,1800
       B,2026-06-01,302000,good,1800
@@ -736,9 +691,9 @@ test "a sale that's over the limit plays no part in the outlier test" with scena
       D,2026-06-01,300000,good,1200
       E,2026-06-01,260000,good,800
       F,2026-06-01,262000,good,800
-      """)
+      """
     write_features("area,1800,100\n")
-    expect run_command("{usual} --minimum 3 {with_features} --max-gross 30") == printed(0, """
+    expect june.run(sales, "--minimum 3 {with_features} --max-gross 30") == printed(0, """
       Valuation date: 2026-06-15
       Condition: good
       Sales kept: 3 of 6 (minimum 3)
@@ -770,23 +725,22 @@ test "a sale that's over the limit plays no part in the outlier test" with scena
 
 test "a gross limit works alone, and is a plain number above zero" with scenarios {
   with_tool(() => {
-    write_market("id,date,price,condition\nA,2026-03-01,300000,good\n")
-    expect table_rows(run_command("{usual} --minimum 1 --max-gross 2").stdout, "Grid")
+    sales = "id,date,price,condition\nA,2026-03-01,300000,good\n"
+    expect table_rows(june.run(sales, "--minimum 1 --max-gross 2").stdout, "Grid")
       == ["A 0.00 +6,000.00 0.00 +2.00% 2.00%"]
-    expect table_rows(run_command("{usual} --minimum 1 --max-gross 1.994").stdout, "Excluded")
+    expect table_rows(june.run(sales, "--minimum 1 --max-gross 1.994").stdout, "Excluded")
       == ["A 2026-03-01 300,000.00 gross adjustment 2.00% is over 1.99%"]
     for typed in ["0", "0.00", "-5", "25%", "1e2", ".5", ""] {
-      expect run_command("{usual} --minimum 1 --max-gross '{typed}'")
+      expect june.run(sales, "--minimum 1 --max-gross '{typed}'")
         == bad_input("--max-gross \"{typed}\" isn't a plain number above zero, such as 25")
     }
   })
 }
 
-fn run_in_december(sales: Str, options: Str) -> CommandResult {
-  write_file("sales.csv", sales)
-  write_file("index.csv", "month,index\n2026-09,100\n2026-10,101\n2026-11,101.5\n2026-12,102\n")
-  write_file("factors.csv", "condition,factor\ngood,1.05\nfair,1\n")
-  run_command("{files} --date 2026-12-15 --condition good {options}")
+const december = Setup {
+  date: "2026-12-15",
+  index: "2026-09,100\n2026-10,101\n2026-11,101.5\n2026-12,102",
+  factors: "good,1.05\nfair,1",
 }
 
 // Returns a file of sales A, B and so on, which need no adjustment and all weigh the same.
@@ -808,7 +762,7 @@ const autumn_sales = """
 
 test "a step rounds the three figures, and each says where it came from" with scenarios {
   with_tool(() => {
-    expect run_in_december(autumn_sales, "--minimum 3 --round-to 1000") == printed(0, """
+    expect december.run(autumn_sales, "--minimum 3 --round-to 1000") == printed(0, """
       Valuation date: 2026-12-15
       Condition: good
       Sales kept: 5 of 6 (minimum 3)
@@ -833,7 +787,7 @@ test "a step rounds the three figures, and each says where it came from" with sc
 test "halfway between steps goes up, and a multiple has no note" with scenarios {
   with_tool(() => {
     sales = sold_today(["300000", "302500", "305500", "309000"])
-    expect run_in_december(sales, "--minimum 3 --round-to 500") == printed(0, """
+    expect december.run(sales, "--minimum 3 --round-to 500") == printed(0, """
       Valuation date: 2026-12-15
       Condition: good
       Sales kept: 4 of 4 (minimum 3)
@@ -854,7 +808,7 @@ test "halfway between steps goes up, and a multiple has no note" with scenarios 
 test "a figure is rounded from the exact quartile, and not from its cents" with scenarios {
   with_tool(() => {
     sales = sold_today(["295000", "300499.996", "304500", "307999.996", "312000"])
-    expect run_in_december(sales, "--minimum 3 --round-to 1000") == printed(0, """
+    expect december.run(sales, "--minimum 3 --round-to 1000") == printed(0, """
       Valuation date: 2026-12-15
       Condition: good
       Sales kept: 5 of 5 (minimum 3)
@@ -876,7 +830,7 @@ test "a figure is rounded from the exact quartile, and not from its cents" with 
 test "rounded figures are aligned, and their notes aren't padded" with scenarios {
   with_tool(() => {
     sales = sold_today(["960000", "984000", "997500", "1012499", "1040000"])
-    expect run_in_december(sales, "--minimum 3 --round-to 5000") == printed(0, """
+    expect december.run(sales, "--minimum 3 --round-to 5000") == printed(0, """
       Valuation date: 2026-12-15
       Condition: good
       Sales kept: 5 of 5 (minimum 3)
@@ -895,7 +849,7 @@ test "rounded figures are aligned, and their notes aren't padded" with scenarios
   })
 }
 
-test "a step works with the grid and the warning" with scenarios {
+test "a step works with the grid and the warning of a wide range" with scenarios {
   with_tool(() => {
     sales = """
       id,date,price,condition,area,back
@@ -908,7 +862,7 @@ test "a step works with the grid and the warning" with scenarios {
       """
     write_features("area,1850,85\n")
     options = "{with_features} --concessions back --max-gross 25 --round-to 100"
-    expect run_in_december(sales, "--minimum 3 {options}") == printed(0, """
+    expect december.run(sales, "--minimum 3 {options}") == printed(0, """
       Valuation date: 2026-12-15
       Condition: good
       Sales kept: 5 of 6 (minimum 3)
@@ -943,7 +897,7 @@ test "a step works with the grid and the warning" with scenarios {
 
 test "a step has no effect when there's no value" with scenarios {
   with_tool(() => {
-    expect run_in_december(autumn_sales, "--minimum 6 --round-to 1000000") == printed(1, """
+    expect december.run(autumn_sales, "--minimum 6 --round-to 1000000") == printed(1, """
       Valuation date: 2026-12-15
       Condition: good
       Sales kept: 5 of 6 (minimum 6)
@@ -966,17 +920,17 @@ test "a step has no effect when there's no value" with scenarios {
 test "a step never takes the range outside the kept prices" with scenarios {
   with_tool(() => {
     lone = sold_today(["421995.60"])
-    plain = run_in_december(lone, "--minimum 1")
+    plain = december.run(lone, "--minimum 1")
     noted =
       plain.stdout.replace(".60\n", ".60  not rounded: no multiple is within the kept prices\n")
     for step in [1, 1000, 1_000_000] {
-      expect run_in_december(lone, "--minimum 1 --round-to {step}")
+      expect december.run(lone, "--minimum 1 --round-to {step}")
         == CommandResult { ..plain, stdout: noted }
     }
 
     // The two outliers don't widen the room.
     sales = sold_today(["300400", "305200", "309600", "1000", "900000"])
-    expect section(run_in_december(sales, "--minimum 3 --round-to 1000").stdout, "Lower") == [
+    expect section(december.run(sales, "--minimum 3 --round-to 1000").stdout, "Lower") == [
       "Lower quartile  301,000.00  rounded from 300,400.00, staying within the kept prices",
       "Median          305,000.00  rounded from 305,200.00",
       "Upper quartile  309,000.00  rounded from 309,600.00, staying within the kept prices",
@@ -988,27 +942,22 @@ test "a step is a whole number from 1 to a million, with a value or without" wit
   with_tool(() => {
     for minimum in [3, 6] {
       for typed in ["0", "2.5", "1,000", "1000001", "-500", "500.0", "1e3", "", "9".repeat(30)] {
-        refused = run_in_december(autumn_sales, "--minimum {minimum} --round-to '{typed}'")
+        refused = december.run(autumn_sales, "--minimum {minimum} --round-to '{typed}'")
         expect refused.exit_code == 2 and refused.stdout == ""
         expect refused.stderr.starts_with("comps: --round-to ")
       }
     }
 
     for typed in ["1", "+1", "01"] {
-      expect run_in_december(autumn_sales, "--minimum 3 --round-to {typed}").stdout
+      expect december.run(autumn_sales, "--minimum 3 --round-to {typed}").stdout
         .contains("Median          311,427.00  rounded from 311,426.60\n")
     }
   })
 }
 
-fn run_with_index(sales: Str, levels: Str, options: Str) -> CommandResult {
-  write_file("sales.csv", sales)
-  write_file("index.csv", "month,index\n{levels}")
-  run_command("{files} --date 2026-12-15 --condition good {options}")
-}
-
 test "an area of 0 that inflates the value gets a warning" with scenarios {
   with_tool(() => {
+    setup = Setup { date: "2026-12-15", index: "2026-12,200" }
     sales = """
       id,date,price,condition,area
       A,2026-12-01,400000,good,1850
@@ -1016,7 +965,7 @@ test "an area of 0 that inflates the value gets a warning" with scenarios {
       C,2026-12-01,420000,good,0
       """
     write_features("area,1850,85\n")
-    expect run_with_index(sales, "2026-12,200", "--minimum 3 {with_features}") == printed(0, """
+    expect setup.run(sales, "--minimum 3 {with_features}") == printed(0, """
       Valuation date: 2026-12-15
       Condition: good
       Sales kept: 3 of 3 (minimum 3)
@@ -1044,13 +993,14 @@ test "an area of 0 that inflates the value gets a warning" with scenarios {
 
 test "a slip in the index gets a warning, even without the grid" with scenarios {
   with_tool(() => {
+    setup = Setup { date: "2026-12-15", index: "2026-11,200\n2026-12,20" }
     sales = """
       id,date,price,condition
       A,2026-11-10,420000,good
       B,2026-11-10,400000,good
       C,2026-11-10,410000,good
       """
-    expect run_with_index(sales, "2026-11,200\n2026-12,20", "--minimum 3") == printed(0, """
+    expect setup.run(sales, "--minimum 3") == printed(0, """
       Valuation date: 2026-12-15
       Condition: good
       Sales kept: 3 of 3 (minimum 3)
@@ -1070,20 +1020,21 @@ test "a slip in the index gets a warning, even without the grid" with scenarios 
 
 test "a large gross gets no warning under the user's own limit, or with no value" with scenarios {
   with_tool(() => {
-    write_market("id,date,price,condition,seller paid\nA,2026-06-01,300000,good,90000\n")
-    warned = run_command("{usual} --minimum 1 {seller_paid}")
+    sales = "id,date,price,condition,seller paid\nA,2026-06-01,300000,good,90000\n"
+    warned = june.run(sales, "--minimum 1 {seller_paid}")
     warning = "Warning: the largest gross adjustment kept is 30.00%, for A.\n"
     expect warned.stdout.contains(warning)
-    expect run_command("{usual} --minimum 1 {seller_paid} --max-gross 30")
+    expect june.run(sales, "--minimum 1 {seller_paid} --max-gross 30")
       == CommandResult { ..warned, stdout: warned.stdout.replace(warning, "") }
 
-    declined = run_command("{usual} --minimum 2 {seller_paid}")
+    declined = june.run(sales, "--minimum 2 {seller_paid}")
     expect declined.exit_code == 1 and not declined.stdout.contains("Warning")
   })
 }
 
 test "old sales that outvote the recent ones get a warning" with scenarios {
   with_tool(() => {
+    setup = Setup { date: "2026-12-15", index: "2016-12,100\n2026-12,200" }
     sales = """
       id,date,price,condition
       A,2016-12-01,148000,good
@@ -1094,7 +1045,7 @@ test "old sales that outvote the recent ones get a warning" with scenarios {
       F,2026-12-01,350000,good
       G,2026-12-01,355000,good
       """
-    expect run_with_index(sales, "2016-12,100\n2026-12,200", "--minimum 3") == printed(0, """
+    expect setup.run(sales, "--minimum 3") == printed(0, """
       Valuation date: 2026-12-15
       Condition: good
       Sales kept: 4 of 7 (minimum 3)
@@ -1121,6 +1072,7 @@ test "old sales that outvote the recent ones get a warning" with scenarios {
 
 test "there's no warning at exactly equal weight, or at a gross of exactly 25%" with scenarios {
   with_tool(() => {
+    setup = Setup { date: "2026-12-15", index: "2026-06,160\n2026-12,200" }
     sales = """
       id,date,price,condition
       A,2026-06-18,240000,good
@@ -1128,7 +1080,7 @@ test "there's no warning at exactly equal weight, or at a gross of exactly 25%" 
       C,2026-12-15,400000,good
       D,2026-12-15,400000,odd
       """
-    expect run_with_index(sales, "2026-06,160\n2026-12,200", "--minimum 2") == printed(0, """
+    expect setup.run(sales, "--minimum 2") == printed(0, """
       Valuation date: 2026-12-15
       Condition: good
       Sales kept: 2 of 4 (minimum 2)
@@ -1150,34 +1102,35 @@ test "there's no warning at exactly equal weight, or at a gross of exactly 25%" 
 
 test "all three warnings come in order, and only with a value" with scenarios {
   with_tool(() => {
+    setup = Setup { date: "2026-12-15", index: "2016-12,100\n2026-12,200" }
     sales = """
       id,date,price,condition
       A,2016-12-01,50000,good
       B,2016-12-01,110000,good
       C,2026-12-01,900000,good
       """
-    levels = "2016-12,100\n2026-12,200"
-    expect section(run_with_index(sales, levels, "--minimum 2").stdout, "Valuation")[2..] == [
+    expect section(setup.run(sales, "--minimum 2").stdout, "Valuation")[2..] == [
       "Sales kept: 2 of 3 (minimum 2)",
       "Warning: the highest adjusted price kept is more than twice the lowest.",
       "Warning: the largest gross adjustment kept is 100.00%, for A.",
       "Warning: the outliers would have outweighed the sales that were kept.",
     ]
 
-    declined = run_with_index(sales, levels, "--minimum 3")
+    declined = setup.run(sales, "--minimum 3")
     expect declined.exit_code == 1 and not declined.stdout.contains("Warning")
   })
 }
 
 test "an outer quartile is rounded inward when it has to be, and says so" with scenarios {
   with_tool(() => {
+    setup = Setup { date: "2026-12-15", index: "2026-12,200" }
     sales = """
       id,date,price,condition
       A,2026-12-01,401250.75,good
       B,2026-12-01,415600,good
       C,2026-12-01,428700.40,good
       """
-    expect run_with_index(sales, "2026-12,200", "--minimum 3 --round-to 1000") == printed(0, """
+    expect setup.run(sales, "--minimum 3 --round-to 1000") == printed(0, """
       Valuation date: 2026-12-15
       Condition: good
       Sales kept: 3 of 3 (minimum 3)
@@ -1196,13 +1149,14 @@ test "an outer quartile is rounded inward when it has to be, and says so" with s
 
 test "the only multiple may be a kept price, and then even halfway goes down" with scenarios {
   with_tool(() => {
+    setup = Setup { date: "2026-12-15", index: "2026-12,200" }
     sales = """
       id,date,price,condition
       A,2026-12-01,400000,good
       B,2026-12-01,400500,good
       C,2026-12-01,400900,good
       """
-    expect run_with_index(sales, "2026-12,200", "--minimum 3 --round-to 1000") == printed(0, """
+    expect setup.run(sales, "--minimum 3 --round-to 1000") == printed(0, """
       Valuation date: 2026-12-15
       Condition: good
       Sales kept: 3 of 3 (minimum 3)
@@ -1222,13 +1176,14 @@ test "the only multiple may be a kept price, and then even halfway goes down" wi
 test "with no multiple within the kept prices, each figure says why it isn't rounded"
     with scenarios {
   with_tool(() => {
+    setup = Setup { date: "2026-12-15", index: "2026-12,200" }
     sales = """
       id,date,price,condition
       A,2026-12-01,421100,good
       B,2026-12-01,421500,good
       C,2026-12-01,421995.60,good
       """
-    expect run_with_index(sales, "2026-12,200", "--minimum 3 --round-to 1000") == printed(0, """
+    expect setup.run(sales, "--minimum 3 --round-to 1000") == printed(0, """
       Valuation date: 2026-12-15
       Condition: good
       Sales kept: 3 of 3 (minimum 3)
@@ -1247,11 +1202,12 @@ test "with no multiple within the kept prices, each figure says why it isn't rou
 
 test "the used column that's repeated first is named" with scenarios {
   with_tool(() => {
+    setup = Setup { date: "2026-12-15", index: "2026-12,200" }
     sales = """
       id,notes,date,price,condition,Notes,PRICE,Date
       A,x,2026-12-01,300000,good,y,300000,2026-12-01
       """
-    expect run_with_index(sales, "2026-12,200", "--minimum 1")
+    expect setup.run(sales, "--minimum 1")
       == bad_input("sales.csv, line 1: two columns have the same name: price")
   })
 }
