@@ -4,7 +4,7 @@ import shlex
 import server/scenarios { CommandResult, run_command, write_file }
 import ../main { with_tool }
 import ../spelling { respelled }
-import ./helpers { Setup, bad_input, files }
+import ./helpers { Setup, bad_input, files, printed }
 
 const mid_june = Setup { date: "2026-06-15", index: "2026-06,100" }
 const end_of_june = Setup { date: "2026-06-30", index: "2026-06,100" }
@@ -19,6 +19,19 @@ test "a sale that's pasted twice can't make up the minimum" with scenarios {
       expect refused.stderr.starts_with("comps: sales.csv, line 3: the id ")
       expect refused.stderr.ends_with(" is listed twice\n")
     }
+  })
+}
+
+test "an id is a repeat whatever its case and spacing" with scenarios {
+  with_tool(() => {
+    setup = Setup { date: "2026-12-15", index: "2026-12,200" }
+    sales = """
+      id,date,price,condition
+      1 Elm St,2026-12-01,300000,good
+      1  ELM st,2026-12-02,310000,good
+      """
+    expect setup.run(sales, "--minimum 2")
+      == bad_input(`sales.csv, line 3: the id "1  ELM st" is listed twice`)
   })
 }
 
@@ -59,6 +72,28 @@ test "how a condition or a column's name is spelled never changes the report" (s
     plain = run_spelled(name => "{name}")
     expect plain.stdout.contains("Sales kept: 2 of 3")
     expect run_spelled(name => respelled(name, edit rng)) == plain
+  })
+}
+
+test "a spreadsheet's export is valued as it stands" with scenarios {
+  with_tool(() => {
+    setup = Setup { date: "2026-12-15", index: "2026-12,200" }
+    sales = "\u{feff}Price, ID ,beds,Date,Condition\r\n"
+      + " 300000.50 ,\"1 Elm, rear\",3,2026-12-01,GOOD\r\n,,,,\r\n\r\n"
+      + "310000,2 Elm,4,2026-12-01,Good"
+    expect setup.run(sales, "--minimum 2") == printed(0, """
+      Valuation date: 2026-12-15
+      Condition: good
+      Sales kept: 2 of 2 (minimum 2)
+
+      Lower quartile  300,000.50
+      Median          305,000.25
+      Upper quartile  310,000.00
+
+      Kept         Sold        Days       Price  x Index  x Condition    Adjusted  Weight  Running
+      1 Elm, rear  2026-12-01    14  300,000.50   1.0000       1.0000  300,000.50  50.00%   50.00%
+      2 Elm        2026-12-01    14  310,000.00   1.0000       1.0000  310,000.00  50.00%  100.00%
+      """)
   })
 }
 

@@ -129,6 +129,40 @@ test "a slip in the index gets a warning, even without the grid" with scenarios 
   })
 }
 
+test "equal prices are listed by id, and of equal grosses the first is named" with scenarios {
+  with_tool(() => {
+    setup = Setup {
+      date: "2026-12-15",
+      index: "2026-06,100\n2026-12,150",
+      factors: "good,1.2\nfair,0.8",
+    }
+
+    sales = """
+      id,date,price,condition
+      9 Elm,2026-06-18,200000,good
+      Oak,2026-12-15,290000,good
+      10 Elm,2026-12-15,200000,fair
+      1 Ash,2026-12-15,300000.00,good
+      """
+    expect setup.run(sales, "--minimum 3") == printed(0, """
+      Valuation date: 2026-12-15
+      Condition: good
+      Sales kept: 4 of 4 (minimum 3)
+      Warning: the largest gross adjustment kept is 50.00%, for 10 Elm.
+
+      Lower quartile  290,000.00
+      Median          300,000.00
+      Upper quartile  300,000.00
+
+      Kept    Sold        Days       Price  x Index  x Condition    Adjusted  Weight  Running
+      Oak     2026-12-15     0  290,000.00   1.0000       1.0000  290,000.00  28.57%   28.57%
+      1 Ash   2026-12-15     0  300,000.00   1.0000       1.0000  300,000.00  28.57%   57.14%
+      10 Elm  2026-12-15     0  200,000.00   1.0000       1.5000  300,000.00  28.57%   85.71%
+      9 Elm   2026-06-18   180  200,000.00   1.5000       1.0000  300,000.00  14.29%  100.00%
+      """)
+  })
+}
+
 test "a large gross gets no warning under the user's own limit, or with no value" with scenarios {
   with_tool(() => {
     setup = Setup { date: "2026-06-15", index: "2026-06,102" }
@@ -230,5 +264,36 @@ test "all three warnings come in order, and only with a value" with scenarios {
 
     declined = setup.run(sales, "--minimum 3")
     expect declined.exit_code == 1 and not declined.stdout.contains("Warning")
+  })
+}
+
+test "all three warnings come with a rounded range too" with scenarios {
+  with_tool(() => {
+    setup = Setup { date: "2026-12-15", index: "2016-12,100\n2026-12,200" }
+    sales = """
+      id,date,price,condition
+      A,2016-12-01,50200,good
+      B,2016-12-01,110300,good
+      C,2026-12-01,900000,good
+      """
+    expect setup.run(sales, "--minimum 2 --round-to 1000") == printed(0, """
+      Valuation date: 2026-12-15
+      Condition: good
+      Sales kept: 2 of 3 (minimum 2)
+      Warning: the highest adjusted price kept is more than twice the lowest.
+      Warning: the largest gross adjustment kept is 100.00%, for A.
+      Warning: the outliers would have outweighed the sales that were kept.
+
+      Lower quartile  101,000.00  rounded from 100,400.00, staying within the kept prices
+      Median          161,000.00  rounded from 160,500.00
+      Upper quartile  220,000.00  rounded from 220,600.00, staying within the kept prices
+
+      Kept  Sold        Days       Price  x Index  x Condition    Adjusted  Weight  Running
+      A     2016-12-01  3666   50,200.00   2.0000       1.0000  100,400.00  50.00%   50.00%
+      B     2016-12-01  3666  110,300.00   2.0000       1.0000  220,600.00  50.00%  100.00%
+
+      Excluded  Sold             Price  Why
+      C         2026-12-01  900,000.00  outlier: adjusts to 900,000.00, more than 540,900.00 above 220,600.00
+      """)
   })
 }
