@@ -27,9 +27,33 @@ pub fn Comparable.grid(self, house: House) -> Grid {
 
 // The order of the Kept table: by adjusted price, so that a reader can follow the weight to each
 // quartile, and then by id.
+type SortKey = price | id
+
+fn SortKey.puts_before(self, a: Comparable, b: Comparable) -> Bool {
+  match self {
+    :price => a.price.is_below(b.price)
+    :id => a.sale.id < b.sale.id
+  }
+}
+
 pub fn Comparable.is_listed_before(self, other: Comparable) -> Bool {
-  order = @price.compare(other.price)
-  if order == 0 { @sale.id < other.sale.id } else { order < 0 }
+  for key in SortKey.all {
+    if key.puts_before(self, other) { return true }
+    if key.puts_before(other, self) { return false }
+  }
+
+  false
+}
+
+// Returns the positions in `kept`, as the table lists them.
+pub fn kept_order(kept: [Comparable]) -> List<Int> {
+  var order = List.filled_by(kept.size, at => at)
+
+  // This needs the sort to be stable, so that each pass leaves its ties as the last one put them.
+  // One pass by `is_listed_before` gives the same order, but is slower when many prices are equal.
+  for key in reverse SortKey.all { order.sort_with((a, b) => key.puts_before(kept[a], kept[b])) }
+
+  order
 }
 
 pub spec fn sales_of(comparables: [Comparable]) -> [Sale] { comparables.map(each => each.sale) }

@@ -82,7 +82,8 @@ pub fn Fraction.parse(text: Str) -> Fraction? {
 pub fn Fraction.nearest_whole(take self) -> Nat {
   claim result.value() == (old self).value().nearest_whole()
 
-  (top, bottom) = (@numerator.to_integer(), @denominator.to_integer())
+  Fraction { numerator, denominator } = take self
+  (top, bottom) = (numerator.to_integer(), denominator.to_integer())
   rounded = top.div_rounded(bottom, :half_up) else panic("a denominator isn't zero")
   rounded.magnitude
 }
@@ -126,9 +127,21 @@ pub fn Fraction.compare(self, other: Fraction) -> Int {
   claim (result < 0) == (difference(self, other) < 0)
   claim (result == 0) == has_same_value(self, other)
 
-  // This saves a sort most of its multiplying when many sales are alike.
+  // A sort calls this so often that it pays to avoid multiplying Nats, which allocates.
+  if small_product(@numerator, other.denominator) is some(own)
+      and small_product(other.numerator, @denominator) is some(others) {
+    return Int(own > others) - Int(own < others)
+  }
+
   if @denominator == other.denominator { return @numerator.compare(other.numerator) }
   @numerator.mul(other.denominator).compare(other.numerator.mul(@denominator))
+}
+
+// Returns none unless both fit in an Int.
+fn small_product(a: Nat, b: Nat) -> i128? {
+  claim if result is some(product) { product == a.value() * b.value() }
+
+  i128(try Int.of(try a.to_u64())) * i128(try Int.of(try b.to_u64()))
 }
 
 pub fn Fraction.is_below(self, other: Fraction) -> Bool {

@@ -19,6 +19,14 @@ test "fractions compare by value, whether or not they share a denominator" {
   expect Fraction(u64(a), u64(b)).compare(Fraction(u64(c), u64(d))).sign() == (a * d - c * b).sign()
 }
 
+test "they compare exactly on either side of a machine word's limits" {
+  large: u64 = each((1 << 63) - 2, (1 << 63) - 1, 1 << 63, u64.max_value() - 1)
+  (less, more) = (Fraction(large - 1, large), Fraction(large, large + 1))
+  expect less.compare(more) < 0 and more.compare(less) > 0
+  expect less.compare(Fraction(large, large)) < 0
+  expect less.compare(less) == 0 and less.compare(less.times(Fraction(3, 3))) == 0
+}
+
 test "printing rounds a half up" {
   expect number("0.005").to_fixed(2) == "0.01"
   expect number("0.00499999999999999999999").to_fixed(2) == "0.00"

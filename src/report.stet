@@ -22,7 +22,7 @@ pub fn render(
 ) -> Text {
   var sections: List<Text> = [summary(appraisal, house, policy, step)]
   if not appraisal.kept.is_empty() {
-    order = kept_order(appraisal.kept)
+    order = comparables.kept_order(appraisal.kept)
     sections.push(kept_table(appraisal, order, house))
     if shows_grid { sections.push(grid_table(appraisal.kept, order, house)) }
   }
@@ -87,13 +87,6 @@ fn range_cells(label: Str, rounded: Rounded) -> List<Text> {
   }
 
   [label, money(rounded.amount), note]
-}
-
-// Returns positions in `kept`, which are also those of the estimate's points.
-fn kept_order(kept: [Comparable]) -> List<Int> {
-  var order = List.filled_by(kept.size, at => at)
-  order.sort_with((a, b) => kept[a].is_listed_before(kept[b]))
-  order
 }
 
 fn kept_table(appraisal: Appraisal, order: [Int], house: House) -> Text {
@@ -180,5 +173,5 @@ fn explain(reason: Reason) -> Text {
 fn money(amount: Fraction) -> Text { amount.to_fixed(2) }
 
 fn percent(part: Nat, whole: Nat) -> Text {
-  Fraction.ratio(part, whole).times(Fraction(100)).to_fixed(2) + "%"
+  Fraction.ratio(part.mul(Nat.from_u64(100)), whole).to_fixed(2) + "%"
 }

@@ -51,15 +51,15 @@ pub fn LargeGross.among(kept: [Comparable], house: House) -> LargeGross? {
       leader.percent.value() == leader.comparable.gross(house)
     }
 
-    found = LargeGross { comparable, percent: comparable.grid(house).gross }
+    percent = comparable.grid(house).gross
     leads = if largest is some(leader) {
-      found.outranks(leader)
+      leader.is_outranked_by(comparable, percent)
     } else {
-      usual.is_below(found.percent)
+      usual.is_below(percent)
     }
 
-    proof largest_extends(largest, found, kept, at, house)
-    if leads { largest = found }
+    proof largest_extends(largest, LargeGross { comparable, percent }, kept, at, house)
+    if leads { largest = LargeGross { comparable, percent } }
   }
 
   largest
@@ -70,11 +70,11 @@ spec fn LargeGross.rank(self) -> Rank {
 }
 
 // Of equals, the first in the Kept table wins.
-fn LargeGross.outranks(self, other: LargeGross) -> Bool {
-  claim result == @rank().is_above(other.rank())
+fn LargeGross.is_outranked_by(self, other: Comparable, percent: Fraction) -> Bool {
+  claim result == LargeGross { comparable: other, percent }.rank().is_above(@rank())
 
-  order = @percent.compare(other.percent)
-  if order == 0 { @comparable.is_listed_before(other.comparable) } else { order > 0 }
+  order = percent.compare(@percent)
+  if order == 0 { other.is_listed_before(@comparable) } else { order > 0 }
 }
 
 pub spec fn is_same_warning(a: LargeGross?, b: LargeGross?) -> Bool {
