@@ -7,8 +7,8 @@ import ./records { Feature, Sale, has_figures }
 import ./signed { Signed }
 
 // The amounts are for the concession, the market, the condition and each feature, in that order.
-// Net and gross are percentages of the full price.
-pub data Grid { amounts: List<Signed>, net: Signed, gross: Fraction }
+// The gross is a percentage of the full price.
+pub data Grid { amounts: List<Signed>, gross: Fraction }
 
 // A sale that lacks the figure is excluded, so no claim rests on its amount.
 spec fn feature_amount(feature: Feature, sale: Sale) -> Rational {
@@ -70,7 +70,6 @@ pub fn Grid.of(
   require every feature in features { sale.figures.has(feature.name) }
   claim signed.values(result.amounts)
     == amounts_for(sale, index_ratio.value(), condition_ratio.value(), features)
-  claim result.net.value() == percent_of(rational.sum(signed.values(result.amounts)), sale.price)
   claim result.gross.value() == gross_of(signed.values(result.amounts), sale.price)
 
   net_price = sale.net_price()
@@ -92,12 +91,18 @@ pub fn Grid.of(
 
   sizes = amounts.map(amount => Signed(amount.size()))
   prove signed.values(sizes) == signed.values(amounts).map(amount => amount.size())
-  to_percent = Signed(Fraction(100).over(sale.price))
-  Grid {
-    net: signed.sum(amounts).times(to_percent),
-    gross: signed.sum(sizes).times(to_percent).size(),
-    amounts,
-  }
+  Grid { amounts, gross: to_percent(signed.sum(sizes), sale.price).size() }
+}
+
+// The sum of the amounts, as a percentage of the full price.
+pub fn Grid.net(self, sale: Sale) -> Signed {
+  claim result.value() == percent_of(rational.sum(signed.values(@amounts)), sale.price)
+
+  to_percent(signed.sum(@amounts), sale.price)
+}
+
+fn to_percent(part: Signed, price: Positive) -> Signed {
+  part.times(Signed(Fraction(100).over(price)))
 }
 
 // This scales the price directly, which is quicker than adding up the grid, and comes to the same.

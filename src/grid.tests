@@ -4,7 +4,7 @@ import ./samples { house, market, sale }
 fn grid_of(sold: Sale) -> Text {
   grid = adjustment.adjust(sold, house(), market()).grid(house())
   amounts = grid.amounts.map(amount => amount.to_fixed(2)).join(" ")
-  "{amounts}, net {grid.net.to_fixed(2)}, gross {grid.gross.to_fixed(2)}"
+  "{amounts}, net {grid.net(sold).to_fixed(2)}, gross {grid.gross.to_fixed(2)}"
 }
 
 test "each amount starts from what the one before it left" {

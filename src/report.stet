@@ -132,7 +132,7 @@ fn grid_table(kept: [Comparable], order: [Int], house: House) -> Text {
     grid = kept[at].grid(house)
     var cells: List<Text> = [kept[at].sale.id]
     for amount in grid.amounts { cells.push(amount.to_fixed(2)) }
-    cells.append(["{grid.net.to_fixed(2)}%", "{grid.gross.to_fixed(2)}%"])
+    cells.append(["{grid.net(kept[at].sale).to_fixed(2)}%", "{grid.gross.to_fixed(2)}%"])
     rows.push(cells)
   }
 
