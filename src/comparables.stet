@@ -51,7 +51,12 @@ pub fn kept_order(kept: [Comparable]) -> List<Int> {
 
   // This needs the sort to be stable, so that each pass leaves its ties as the last one put them.
   // One pass by `is_listed_before` gives the same order, but is slower when many prices are equal.
-  for key in reverse SortKey.all { order.sort_with((a, b) => key.puts_before(kept[a], kept[b])) }
+  for key in reverse SortKey.all {
+    match key {
+      :price => order.sort_with((a, b) => key.puts_before(kept[a], kept[b]))
+      :id => order.sort_by(at => kept[at].sale.id[..])  // Text sorts faster without comparing.
+    }
+  }
 
   order
 }
