@@ -1,13 +1,22 @@
 # comps
 
-Estimates a house's value range from comparable sales. It adjusts each price for the market, for
-condition and, if you ask, for concessions and features. Then it removes outliers, and reports
-quartiles in which newer sales count more. If too few sales remain, it gives no value, and shows which
+This command helps an appraiser value a house from comparable sales, which are recent sales of similar
+homes. It adjusts each price for the market and for condition, removes outliers, and reports a value
+range in which newer sales count more. If too few sales remain, it gives no value, and shows which
 were excluded and why.
 
-## Running it
+## Valuing a house
 
-Build it with `stet build`, which writes tmp/main. Then:
+You supply three CSV files, and the folder example/ has one of each.
+
+| Option | What the file holds | Its header | A row |
+|-|-|-|-|
+| `--sales` | The comparable sales, each with an id such as its address | `id,date,price,condition` | `14 Alder St,2026-11-20,412000,good` |
+| `--index` | A market price index, for each sale's month and the valuation month | `month,index` | `2026-12,207.1` |
+| `--factors` | A factor for each condition, where higher is better | `condition,factor` | `good,1.05` |
+
+Build the program with `stet build`, which writes tmp/main. To value a house in good condition on
+December 15, 2026, from at least three sales, run it from the project's folder. The command
 
     tmp/main --sales example/sales.csv --index example/index.csv --factors example/factors.csv \
       --date 2026-12-15 --condition good --minimum 3
@@ -33,8 +42,23 @@ prints
     3 Grove Pl  2026-12-22  425,000.00  sold after the valuation date
     88 Fir Way  2026-10-30  245,000.00  outlier: adjusts to 259,885.24, more than 41,829.91 below 418,299.06
 
-`Weight` is a sale's share of the total weight, and `Running` is the accumulated share. With
-`--minimum 6`, the same command declines.
+`Weight` is a sale's share of the total weight, and `Running` is the accumulated share. The value
+range is the three adjusted prices at which that reaches a quarter, a half and three quarters. If the
+value looks shaky, a warning appears under "Sales kept". With `--minimum 6`, the same command declines
+to give a value.
+
+Besides the three files, it takes these options. The first three are required.
+
+| Option | Meaning |
+|-|-|
+| `--date YYYY-MM-DD` | The house is valued as of this date. |
+| `--condition NAME` | This is the house's condition, as the factors name it. |
+| `--minimum N` | A value has to rest on at least this many sales. |
+| `--half-weight-age DAYS` | A sale of this age counts half as much as one on the valuation date. The default is 180, and a smaller number favors recent sales more. |
+| `--features`, `--concessions`, `--max-gross` | These adjust for more, and limit the adjustments. See "The adjustment grid". |
+| `--round-to STEP` | This rounds the value range. See "Rounding the value". |
+
+The exit code says how the run ended.
 
 | Exit code | Meaning |
 |-|-|
@@ -43,15 +67,101 @@ prints
 | 2 | An option or a file is wrong, or the house's own month or condition isn't in the files. |
 | 3 | The report couldn't be written. |
 
+## The files
+
+Each file is UTF-8 CSV with a header. Rows and columns may be in any order, and other columns are ignored,
+even if they share a name. A column that's used can't be there twice. The error names the one that's
+repeated first, reading from the left.
+
+| Option | Columns |
+|-|-|
+| `--sales` | `id` (such as an address), `date` (2026-11-20), `price`, `condition` |
+| `--index` | `month` (2026-11), `index` |
+| `--factors` | `condition`, `factor` (higher is better) |
+| `--features` | `feature`, `house`, `rate` |
+
+The sales file also needs a column for each feature, and the one that `--concessions` names. None of
+those can be `id`, `date`, `price` or `condition`, and a feature can't be the concession column.
+
+Numbers are plain decimals above zero, of any length, such as 412000 or 1.05, with no currency sign
+or commas. A quantity, a rate or a concession may also be zero, and a rate may have a leading minus.
+A concession has to be below its price. A malformed row, even of a sale that would be excluded, or an
+id, month, condition or feature that's listed twice, stops the run with its file and line.
+
+Ids, conditions, features and column names are compared without regard to case, extra spaces or
+invisible characters. Only the id says whether two rows are one sale. So two sales of one house need
+different ids, and "1 Elm St" and "1 Elm Street" both count, even with the same date and price.
+
+A file needs no final line break, so a number that's cut short is read as it stands.
+
+A quoted cell may run over several lines. But a lone `"` that's typed as a ditto mark opens such a
+cell too, and would swallow a row. So a cell is refused if it isn't blank, holds a line break, and
+begins, after any spaces, with a comma or a line break. That goes for every column of all the
+files, headers included. A blank cell with a line break is refused only if the row's cells that
+begin with a comma hold enough commas for a whole row, which is how ditto marks at the end of one
+line and the start of the next can hide a sale. Other stray quotes that pair up are read as CSV reads
+them, so `"big` in one row and `6 ft"` in the next make one cell of all that's between them (see
+"Limits").
+
+## The method
+
+Concessions, features and the gross limit play a part only if you give their options. "The adjustment
+grid" explains those, and what a sale's gross adjustment is.
+
+1. **Adjust.** The adjusted price is the price plus these amounts:
+   - Concession: taken off the price.
+   - Market: the change from multiplying what's left by the valuation month's index over the sale
+     month's.
+   - Condition: the change from multiplying that by the house's factor over the sale's.
+   - Each feature: (the house's quantity − the sale's) × the rate, unscaled.
+
+   A sale is excluded and listed for the first of these, and plays no part in the later steps: it's
+   after the valuation date; its month isn't in the files; its condition isn't; a feature's cell is
+   blank, where the first by name is given; it adjusts to zero or less; or its exact gross adjustment
+   is over `--max-gross`. Exactly the limit passes.
+2. **Remove outliers.** Take the plain median of the adjusted prices, and the median of their
+   distances from it. A price is an outlier if it's further from the median than both 4.5 times that
+   distance (about three standard deviations) and 10% of the median. The test runs once and ignores
+   age. It needs three prices to find an outlier.
+3. **Check the minimum** against the sales that remain. A sale of any age counts toward it, and it may
+   be as low as 1.
+4. **Weight.** A sale weighs H / (H + its age in days). H is `--half-weight-age`, 180 by default, so
+   a sale counts half at 180 days and a third at 360. No sale is too old to count.
+5. **Find the quartiles.** From the lowest price up, each is the price at which accumulated weight
+   reaches a quarter, a half or three quarters of the total. If the weight lands exactly there, it's
+   the midpoint of that price and the next.
+6. **Warn of a shaky value.** Warnings appear only when there's a value, and change nothing else. They
+   come directly under "Sales kept", one to a line, in this order:
+
+       Warning: the highest adjusted price kept is more than twice the lowest.
+       Warning: the largest gross adjustment kept is 37.44%, for C.
+       Warning: the outliers would have outweighed the sales that were kept.
+
+   - **A wide range.** If half of the prices are mistyped, no outlier test can tell which half. Exactly
+     twice gives no warning.
+   - **A large gross** may come from a 0 for an unknown area, or a slip in the index. You're warned if
+     you haven't given `--max-gross`, and a kept sale's exact gross adjustment is over 25%, whether or
+     not the grid is shown. Exactly 25% gives no warning. It names the sale with the largest exact
+     gross, and of equals, the first in the Kept table.
+   - **Heavy outliers.** Step 2 ignores age, so old sales can outvote recent ones. You're warned if the
+     outliers, weighed as in step 4, together weigh more than the kept sales. Exactly equal weight
+     gives no warning, and sales that step 1 excluded play no part.
+
+All of this is done in exact fractions. Numbers are rounded only to be printed, with a half going up,
+so a running share that's shown as 50.00% may be just off the boundary, and a gross that's shown as
+25.00% may be over a limit of 25. An amount or a net is rounded by its size and then gets its sign,
+unless it has rounded to zero.
+
 ## The adjustment grid
 
-Three more options work alone or together. With any of them, the report shows each kept sale's amounts.
+Three options let you adjust for features and concessions, and exclude a sale that needs too much
+adjusting. They work alone or together. With any of them, the report shows each kept sale's amounts.
 
 | Option | Meaning |
 |-|-|
-| `--features PATH` | A file of features. Its row `area,1850,85` says that your house has 1850, that each unit is worth 85 today, and that the sales file has a column `area`. |
-| `--concessions COLUMN` | The sales column that holds what the seller gave back. Zero or blank means none. |
-| `--max-gross PERCENT` | Excludes a sale whose gross adjustment is over this, such as 25. |
+| `--features PATH` | This file lists the features. Its row `area,1850,85` says that your house has 1850, that each unit is worth 85 today, and that the sales file has a column `area`. |
+| `--concessions COLUMN` | This sales column holds what the seller gave back. Zero or blank means none. |
+| `--max-gross PERCENT` | A sale is excluded if its gross adjustment is over this, such as 25. |
 
 The example's sales have such columns, so
 
@@ -138,89 +248,6 @@ If no multiple at all is within those prices, the three figures stay as they wer
     Median          421,995.60  not rounded: no multiple is within the kept prices
     Upper quartile  422,289.31  not rounded: no multiple is within the kept prices
 
-## The files
-
-Each is UTF-8 CSV with a header. Rows and columns may be in any order, and other columns are ignored,
-even if they share a name. A column that's used can't be there twice. The error names the one that's
-repeated first, reading from the left.
-
-| Option | Columns |
-|-|-|
-| `--sales` | `id` (such as an address), `date` (2026-11-20), `price`, `condition` |
-| `--index` | `month` (2026-11), `index` |
-| `--factors` | `condition`, `factor` (higher is better) |
-| `--features` | `feature`, `house`, `rate` |
-
-The sales file also needs a column for each feature, and the one that `--concessions` names. None of
-those can be `id`, `date`, `price` or `condition`, and a feature can't be the concession column.
-
-Numbers are plain decimals above zero, of any length, such as 412000 or 1.05, with no currency sign
-or commas. A quantity, a rate or a concession may also be zero, and a rate may have a leading minus.
-A concession has to be below its price. A malformed row, even of a sale that would be excluded, or an
-id, month, condition or feature that's listed twice, stops the run with its file and line.
-
-Ids, conditions, features and column names are compared without regard to case, extra spaces or
-invisible characters. Two sales of one house need different ids.
-
-Only the id says whether two rows are one sale, so "1 Elm St" and "1 Elm Street" both count, even
-with the same date and price. A file needs no final line break, so a number that's cut short is read
-as it stands.
-
-A quoted cell may run over several lines. But a lone `"` that's typed as a ditto mark opens such a
-cell too, and would swallow a row. So a cell is refused if it isn't blank, holds a line break, and
-begins, after any spaces, with a comma or a line break. That goes for every column of all the
-files, headers included. A blank cell with a line break is refused only if the row's cells that
-begin with a comma hold enough commas for a whole row, which is how ditto marks at the end of one
-line and the start of the next can hide a sale. Other stray quotes that pair up are read as CSV reads
-them, so `"big` in one row and `6 ft"` in the next make one cell of all that's between them (see
-"Limits").
-
-## The method
-
-1. **Adjust.** The adjusted price is the price plus these amounts:
-   - Concession: taken off the price.
-   - Market: the change from multiplying what's left by the valuation month's index over the sale
-     month's.
-   - Condition: the change from multiplying that by the house's factor over the sale's.
-   - Each feature: (the house's quantity − the sale's) × the rate, unscaled.
-
-   A sale is excluded and listed for the first of these, and plays no part in the later steps: it's
-   after the valuation date; its month isn't in the files; its condition isn't; a feature's cell is
-   blank, where the first by name is given; it adjusts to zero or less; or its exact gross adjustment
-   is over `--max-gross`. Exactly the limit passes.
-2. **Remove outliers.** Take the plain median of the adjusted prices, and the median of their
-   distances from it. A price is an outlier if it's further from the median than both 4.5 times that
-   distance (about three standard deviations) and 10% of the median. The test runs once and ignores
-   age. It needs three prices to find an outlier.
-3. **Check the minimum** against the sales that remain. A sale of any age counts toward it, and it may
-   be as low as 1.
-4. **Weight.** A sale weighs H / (H + its age in days). H is `--half-weight-age`, 180 by default, so
-   a sale counts half at 180 days and a third at 360. No sale is too old to count.
-5. **Find the quartiles.** From the lowest price up, each is the price at which accumulated weight
-   reaches a quarter, a half or three quarters of the total. If the weight lands exactly there, it's
-   the midpoint of that price and the next.
-6. **Warn of a shaky value.** Warnings appear only when there's a value, and change nothing else. They
-   come directly under "Sales kept", one to a line, in this order:
-
-       Warning: the highest adjusted price kept is more than twice the lowest.
-       Warning: the largest gross adjustment kept is 37.44%, for C.
-       Warning: the outliers would have outweighed the sales that were kept.
-
-   - **A wide range.** If half of the prices are mistyped, no outlier test can tell which half. Exactly
-     twice gives no warning.
-   - **A large gross** may come from a 0 for an unknown area, or a slip in the index. You're warned if
-     you haven't given `--max-gross`, and a kept sale's exact gross adjustment is over 25%, whether or
-     not the grid is shown. Exactly 25% gives no warning. It names the sale with the largest exact
-     gross, and of equals, the first in the Kept table.
-   - **Heavy outliers.** Step 2 ignores age, so old sales can outvote recent ones. You're warned if the
-     outliers, weighed as in step 4, together weigh more than the kept sales. Exactly equal weight
-     gives no warning, and sales that step 1 excluded play no part.
-
-All of this is done in exact fractions. Numbers are rounded only to be printed, with a half going up,
-so a running share that's shown as 50.00% may be just off the boundary, and a gross that's shown as
-25.00% may be over a limit of 25. An amount or a net is rounded by its size and then gets its sign,
-unless it has rounded to zero.
-
 ## Limits
 
 - Stray quotes that pair up, such as `" plus pool` above `"`, or `"""` in two rows, can still lose a
@@ -288,7 +315,7 @@ Only tested:
   weights' percentages, printing amounts with a sign, the wording and the order of the lines. So it's
   only tested that:
   - each warning is printed when it should be, in its place, and changes no other line
-  - each line of the value range shows its own quartile, with the rounding and the note described above
+  - each line of the value range is given its own quartile, and prints its amount and its note
   - `--round-to` changes no other line
   - the whole text is the same for any order of rows.
 
@@ -296,3 +323,12 @@ The tests compare the value range, the warnings and every cell of the report's t
 model, on shuffled rows, with and without the grid's options and a step. They try every placing of
 ditto marks in two neighboring sales of seven columns. They also run the examples above, and 100,000
 sales, which take one or two seconds, and a little more with the grid.
+
+## The code
+
+A run goes from src/main.stet through inputs.stet, which reads the files into the types of
+records.stet, then valuation.stet, which follows the method, and last report.stet. Each step of the
+method has a module of its own, and longer lemmas are in the proofs/ folder beside it. A module's tests
+are next to it, and those of the whole command are in src/main.tests and src/command/.
+
+Check a change with `stet prove --thorough`, and then `stet test --thorough --scripts`.

@@ -79,7 +79,7 @@ test "a wrong option exits with 2" with scenarios {
       "--minimum 3 --minimum 1",
       "--minimum 1 --half-weight-age 0",
     ] {
-      refused = mid_june.run(three_sales, "{options}")
+      refused = mid_june.run(three_sales, options)
       expect refused.exit_code == 2 and refused.stdout == ""
     }
   })
