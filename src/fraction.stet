@@ -108,7 +108,6 @@ pub fn Fraction.to_fixed(self, places: Size) -> Text {
 
   scale = Nat.from_u64(10).pow(places)
   units = Fraction { numerator: @numerator.mul(scale), denominator: @denominator }.nearest_whole()
-  prove units.value() == nearest_units(self, scale.value())
   parts = units.div_rem(scale) else panic("a power of ten isn't zero")
   whole = parts.quotient.decimal().with_commas()
   after_point = parts.remainder.decimal().pad_start(places, '0')
@@ -224,6 +223,8 @@ pub proof fn rounding_keeps_order(a: Fraction, b: Fraction, scale: Int) {
   claim nearest_units(a, scale) <= nearest_units(b, scale)
 
   (low, high) = (2 * nearest_units(a, scale) - 1, 2 * nearest_units(b, scale) + 1)
+
+  // Each is within half a unit of what it rounds to.
   prove low * a.bottom() * b.bottom() <= 2 * scale * a.top() * b.bottom()
   prove 2 * scale * b.top() * a.bottom() < high * b.bottom() * a.bottom()
   prove 2 * scale * difference(a, b) <= 0

@@ -190,7 +190,6 @@ pub proof fn matches_add_no_gross(
     matching_amount_is_zero(features[i - 3], sale)
   }
 
-  prove amounts[..3] == amounts_for(sale, index_ratio, condition_ratio, [])
   zeros_add_no_size(amounts, 3)
   equal_parts_are_equal_percents(sum_of_sizes(amounts), sum_of_sizes(amounts[..3]), sale.price)
 }

@@ -39,8 +39,6 @@ proof fn ratios_multiply_out(price: Fraction, sale: Sale, house: House, market: 
       and market.index.get(sale.date.year_month()) is some(level_then)
       and market.factors.get(house.condition) is some(house_factor)
       and market.factors.get(sale.condition) is some(sale_factor) {
-    prove index_change(sale, house, market) == level_now.value().over(level_then.value())
-    prove condition_change(sale, house, market) == house_factor.value().over(sale_factor.value())
     two_ratios_cross_multiply(
       price.value(),
       sale.price.value(),

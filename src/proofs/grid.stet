@@ -64,11 +64,6 @@ proof fn zeros_add_no_size(amounts: [Rational], from: Int) {
     rest = amounts[..amounts.size - 1]
     zeros_add_no_size(rest, from)
     prove sum_of_sizes(amounts) == sum_of_sizes(rest).plus(amounts[amounts.size - 1].size())
-    rational.equals_is_transitive(
-      sum_of_sizes(amounts),
-      sum_of_sizes(rest),
-      sum_of_sizes(rest[..from]),
-    )
   }
 }
 

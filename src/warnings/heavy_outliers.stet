@@ -27,7 +27,6 @@ pub fn are_heavy(kept: [Comparable], excluded: [Exclusion], house: House, policy
   claim result == outliers_outweigh(kept, excluded, house, policy)
 
   kept_ages = kept.map(comparable => recency.age_of(comparable.sale, house))
-  prove kept_ages == ages_of(sales_of(kept), house)
   recency.outweigh(outlier_ages(excluded, house), kept_ages, policy.half_weight_age)
 }
 

@@ -47,9 +47,6 @@ pub fn LargeGross.among(kept: [Comparable], house: House) -> LargeGross? {
   var largest: LargeGross? = none
   for at, comparable in kept {
     invariant is_largest(largest, kept[..at], house)
-    invariant if largest is some(leader) {
-      leader.percent.value() == leader.comparable.gross(house)
-    }
 
     percent = comparable.grid(house).gross
     leads = if largest is some(leader) {
@@ -131,7 +128,6 @@ pub proof fn largest_holds_without_features(
 
   if found is some(large) {
     named = large.comparable
-    rational.equals_is_transitive(large.percent.value(), named.gross(house), named.gross(bare))
     prove every each in kept { not rank(each, bare).is_above(rank(named, bare)) } by {
       equal_grosses_rank_alike(each, named, house, bare)
     }

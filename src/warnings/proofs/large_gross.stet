@@ -97,8 +97,6 @@ proof fn gross_holds_without_features(kept: Comparable, house: House, bare: Hous
     kept.condition_ratio.value(),
     house.features,
   )
-  is_above_one(kept.gross(house), kept.gross(bare), whole(25))
-  is_above_one(kept.gross(bare), kept.gross(house), whole(25))
 }
 
 proof fn equal_grosses_rank_alike(a: Comparable, b: Comparable, house: House, bare: House) {
@@ -106,6 +104,7 @@ proof fn equal_grosses_rank_alike(a: Comparable, b: Comparable, house: House, ba
   require not rank(a, house).is_above(rank(b, house))
   claim not rank(a, bare).is_above(rank(b, bare))
 
+  // Each sale's two ranks are tied, so either can stand in for the other.
   ranks_are_ordered(rank(a, bare), rank(a, house), rank(b, bare))
   ranks_are_ordered(rank(a, house), rank(b, house), rank(b, bare))
 }
