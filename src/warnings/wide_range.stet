@@ -1,7 +1,7 @@
 // Tells when prices are too far apart to trust, though none of them is an outlier.
 part proofs/wide_range
 
-import ../fraction { Fraction, difference, has_same_value }
+import ../fraction { Fraction, difference }
 import ../matching { values_match }
 
 spec fn is_over_twice(high: Fraction, low: Fraction) -> Bool {
